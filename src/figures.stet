@@ -1,0 +1,33 @@
+// The hierarchy of counts that the user passes in.
+
+// A named count. If it has parts, it's their total. Otherwise it's a group.
+pub data Figure { name: Text, count: Int, parts: List<Figure> = [] }
+
+// The parts of the total with this name add up to a number that an Int can't hold.
+pub data TooLarge { name: Text }
+
+TooLarge is Shown {
+  fn text(self) -> Text {
+    "the parts of {@name} add up to a number that's out of range"
+  }
+}
+
+pub fn Figure.group(name: Str, count: Int) -> Figure { Figure { name, count } }
+
+// Makes a figure whose count is the sum of its parts.
+pub fn Figure.total(name: Str, take parts: List<Figure>) -> Figure fails TooLarge {
+  count = Int.of(sum_of(parts)) else fail TooLarge { name }
+  Figure { name, count, parts }
+}
+
+pub fn Figure.is_total(self) -> Bool { not @parts.is_empty() }
+
+// Whether a total equals the sum of its parts. A group has nothing to agree with.
+pub fn Figure.adds_up(self) -> Bool { not @is_total() or @count == sum_of(@parts) }
+
+// No list of Ints is long enough to overflow an i128.
+fn sum_of(figures: [Figure]) -> i128 {
+  var sum: i128 = 0
+  for figure in figures { sum += i128(figure.count) }
+  sum
+}
