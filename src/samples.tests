@@ -1,0 +1,19 @@
+// Small trees for tests, whose names say what the rules make of them. A figure is sensitive if its
+// name has a ?, and must be shown if it has a !. Any other costs its count.
+
+import ./figures { Figure }
+import ./nodes { Cost, Node }
+
+pub fn group(name: Str, count: Int) -> Figure { Figure.group(name, count) }
+
+pub fn total(name: Str, take parts: List<Figure>) -> Figure { Figure.total(name, parts) }
+
+pub fn is_marked(figure: Figure) -> Bool { figure.name.contains("?") }
+
+pub fn marked_cost(figure: Figure) -> Cost {
+  if figure.name.contains("!") { :must_show } else { :points(figure.count) }
+}
+
+pub fn judged(root: Figure) -> Node {
+  nodes.judge(root, (figure, _) => is_marked(figure), (figure, _) => marked_cost(figure))
+}
