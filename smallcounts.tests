@@ -1,0 +1,90 @@
+fn staff() -> Figure {
+  Figure.total("All staff", [
+    Figure.total("Sales", [
+      Figure.group("North", 31),
+      Figure.group("South", 2),
+      Figure.group("West", 12),
+    ]),
+    Figure.total("Legal", [Figure.group("Contracts", 3)]),
+    Figure.total("Support", [Figure.group("Phone", 20), Figure.group("Chat", 9)]),
+  ])
+}
+
+fn is_small(figure: Figure, _place: Place) -> Bool { 0 < figure.count < 5 }
+
+fn by_count(figure: Figure, place: Place) -> Cost {
+  if place.depth == 0 { :must_show } else { :points(figure.count) }
+}
+
+test "a report shows every blank in the same way" {
+  expect "{protect(staff(), is_small, by_count).report}" == """
+    All staff: 77
+      Sales: *
+        North: 31
+        South: *
+        West: 12
+      Legal: *
+        Contracts: *
+      Support: 29
+        Phone: 20
+        Chat: 9
+    """
+}
+
+test "costs steer the blanks" {
+  report = protect(staff(), is_small, (figure, place) => {
+    if figure.name == "Sales" { :points(100) } else { by_count(figure, place) }
+  }).report
+
+  expect "{report}" == """
+    All staff: 77
+      Sales: 45
+        North: 31
+        South: *
+        West: *
+      Legal: *
+        Contracts: *
+      Support: *
+        Phone: 20
+        Chat: *
+    """
+}
+
+test "costs are compared exactly, even when their sums don't fit in an Int" {
+  report = protect(staff(), is_small, (figure, _) => {
+    :points(Int.max_value() - if figure.name == "Sales" { 1 } else { 0 })
+  }).report
+
+  expect report.count == 77 and report.parts.map(part => part.count) == [none, none, 29]
+}
+
+test "the largest count can be withheld" {
+  report =
+    protect(Figure.group("All", Int.max_value()), (_, _) => true, (_, _) => :points(0)).report
+  expect report == Report { name: "All", count: none }
+}
+
+test "each rule is asked once about each figure, parts before their total" {
+  var tested = List<Int>(), priced = List<Int>()
+  _ = protect(
+    staff(),
+    (_, place) => {
+      tested.push(place.row)
+      false
+    },
+    (_, place) => {
+      priced.push(place.row)
+      :must_show
+    },
+  )
+
+  expect tested == [2, 3, 4, 1, 6, 5, 8, 9, 7, 0] and priced == tested
+}
+
+test "a tree that doesn't add up isn't published" {
+  expect protect(
+    Figure { ..staff(), count: 78 },
+    is_small,
+    by_count,
+  ) fails BadFigure.does_not_add_up(_)
+}

@@ -1,0 +1,27 @@
+// The tree that can be published.
+
+import ./figures { Figure }
+import ./search { Pattern }
+
+// Has the names and the shape of the user's tree. A count is none if it's withheld, for any reason.
+pub data Report { name: Text, count: Int?, parts: List<Report> = [] }
+
+pub fn publish(figure: Figure, pattern: Pattern) -> Report {
+  var parts = List<Report>()
+  for at, part in figure.parts { parts.push(publish(part, pattern.parts[at].value)) }
+  Report { name: figure.name, count: if pattern.is_blank { none } else { figure.count }, parts }
+}
+
+// Prints a line for each figure, with its parts indented below it, and * for a blank.
+Report is Shown {
+  fn text(self) -> Text {
+    var lines = List<Text>()
+    @add_lines(edit lines, indent: "")
+    lines.join("\n")
+  }
+}
+
+fn Report.add_lines(self, edit lines: List<Text>, indent: Str) {
+  lines.push("{indent}{@name}: {@count.map(count => "{count}") else "*"}")
+  for part in @parts { part.add_lines(edit lines, "{indent}  ") }
+}
