@@ -57,3 +57,8 @@ test "there's no pattern if the total and the siblings must be shown" {
 test "there's no pattern if a sensitive figure must be shown" {
   expect blanks(total("all", [group("a?!", 2), group("b", 9)])) is none
 }
+
+test "the part that's cheapest in both roles may do better to take than to give" {
+  small = total("small?", [group("empty", 0), group("a", 3)])
+  expect blanks(total("all!", [small, group("b", 9)])) == "small? empty b"
+}

@@ -1,0 +1,55 @@
+import random
+import smallcounts { Cost, Impossible }
+import ./model { Row, World }
+
+fn check_against_model(world: World) {
+  best_price = world.best_price()
+  outcome = world.protect() catch Impossible(_) {
+    expect best_price is none
+    return
+  }
+
+  shown = model.shown_in(outcome.report)
+  expect outcome.report == world.report(shown)
+  expect world.exposed_by(shown) == 0
+  expect best_price is not none and world.price_of(shown) == best_price
+}
+
+test "random trees agree with the model" (seed: u64) {
+  var rng = random.new(seed)
+  for _ in 0..100 { check_against_model(model.random_world(edit rng)) }
+}
+
+// Each row is empty or not, and is sensitive, ordinary, free to withhold or has to be shown.
+fn check_every_tree(depths: [Int]) {
+  costs: [Cost; 4] = [:points(1), :points(1), :points(0), :must_show]
+  for number in 0..8.pow(depths.size) {
+    rows = List.filled_by(depths.size, at => {
+      digit = number / 8.pow(at) % 8
+      Row {
+        depth: depths[at],
+        count: digit / 4,
+        is_sensitive: digit % 4 == 0,
+        cost: costs[digit % 4],
+      }
+    })
+
+    check_against_model(model.world_of(rows))
+  }
+}
+
+test "every tree of up to four figures agrees with the model" {
+  shapes: List<List<Int>> = [
+    [0],
+    [0, 1],
+    [0, 1, 1],
+    [0, 1, 2],
+    [0, 1, 1, 1],
+    [0, 1, 1, 2],
+    [0, 1, 2, 1],
+    [0, 1, 2, 2],
+    [0, 1, 2, 3],
+  ]
+
+  check_every_tree(shapes[each(0..shapes.size)])
+}
