@@ -6,6 +6,7 @@ pub module
 import ./src/figures
 import ./src/nodes
 import ./src/places
+import ./src/refusal
 import ./src/reports
 import ./src/search
 
@@ -17,9 +18,7 @@ pub type Report = reports.Report
 
 pub type TooLarge = figures.TooLarge
 pub type BadFigure = nodes.BadFigure
-
-// The figures that must be shown leave no way to protect a sensitive one.
-pub data Impossible {}
+pub type Impossible = refusal.Impossible
 
 pub type Outcome { pub readonly report: Report }
 
@@ -31,6 +30,6 @@ pub fn protect(
   cost: fn(Figure, Place) -> Cost,
 ) -> Outcome fails BadFigure | Impossible {
   judged = nodes.judge(root, is_sensitive, cost)
-  pattern = search.cheapest_pattern(judged) else fail Impossible {}
+  pattern = search.cheapest_pattern(judged) else fail refusal.explain(judged)
   Outcome { report: reports.publish(root, pattern) }
 }

@@ -1,18 +1,39 @@
 import random
-import smallcounts { Cost, Impossible }
+import smallcounts { Cost, Impossible, Place }
 import ./model { Row, World }
 
 fn check_against_model(world: World) {
   best_price = world.best_price()
-  outcome = world.protect() catch Impossible(_) {
+  outcome = world.protect() catch Impossible(refusal) {
     expect best_price is none
-    return
+    return check_refusal(world, refusal)
   }
 
   shown = model.shown_in(outcome.report)
   expect outcome.report == world.report(shown)
   expect world.exposed_by(shown) == 0
   expect best_price is not none and world.price_of(shown) == best_price
+}
+
+fn rows_of(places: [Place]) -> Int {
+  expect every at in 1..places.size { places[at - 1].row < places[at].row }
+  places.sum(place => model.bit(place.row))
+}
+
+fn check_refusal(world: World, refusal: Impossible) {
+  must_show = world.rows_where(row => row.cost == :must_show)
+  blamed = rows_of(refusal.must_show)
+  exposed = rows_of(refusal.exposed)
+  expect exposed != 0 and exposed == world.exposed_by(must_show)
+  expect (blamed & ~must_show) == 0 and world.exposed_by(blamed) == exposed
+
+  // Nothing is blamed wrongly: along with some of the others, each figure gives something away.
+  for place in refusal.must_show {
+    own = model.bit(place.row)
+    expect any others in 0..=blamed {
+      (others & ~blamed) == 0 and world.exposed_by(others | own) != world.exposed_by(others)
+    }
+  }
 }
 
 test "random trees agree with the model" (seed: u64) {

@@ -1,0 +1,92 @@
+// Explains why a tree can't be protected. It supposes that everything that may be withheld is, and
+// looks for the sensitive figures that a reader could still work out.
+
+import ./nodes { Node }
+import ./places { Place }
+import ./regions { Region }
+
+// Both lists are in the order of the tree's rows.
+pub data Impossible {
+  // The figures that are to blame. Showing just these would give away all of `exposed`.
+  must_show: List<Place>,
+  // Every sensitive figure that no choice of blanks can protect. This is private, since it says
+  // which figures are sensitive.
+  exposed: List<Place>,
+}
+
+// The message may end up in a log, so it doesn't name the sensitive figures.
+Impossible is Shown {
+  fn text(self) -> Text {
+    exposed = @exposed.size.with_noun("sensitive figure", "sensitive figures")
+    blamed = @must_show.map(place => "{place}").join("; ")
+    "can't protect {exposed} while showing {blamed}"
+  }
+}
+
+pub fn explain(root: Node) -> Impossible {
+  var found = Impossible { must_show: [], exposed: [] }
+  found.add_shown_outright(root)
+  for region in regions.regions_of(root, node => node.cost != :must_show) {
+    found.add_leaks(region)
+  }
+
+  Impossible { must_show: in_row_order(found.must_show), exposed: in_row_order(found.exposed) }
+}
+
+fn Impossible.add_shown_outright(edit self, node: Node) {
+  if node.is_sensitive and node.cost == :must_show {
+    @exposed.push(node.place)
+    @must_show.push(node.place)
+  }
+
+  for part in node.parts { @add_shown_outright(part) }
+}
+
+// For each figure that leaks, this blames a set that gives it away and has nothing to spare.
+fn Impossible.add_leaks(edit self, region: Region) {
+  has_members = region.groups.any(group => group.count > 0)
+  var is_blamed = List.filled(region.floor.size, false)
+  var leaks_by_subtraction = false, leaks_by_emptiness = false
+
+  for blank in region.blanks {
+    if not blank.node.is_sensitive { continue }
+
+    if blank.groups.size() == 0 {
+      // It's the sum of the figures shown under it.
+      for at in blank.floor.start..blank.floor.end { is_blamed[at] = true }
+    } else if region.ceiling is none {
+      // A member could be added from outside.
+      continue
+    } else if blank.groups.size() == region.groups.size and blank.node.count > 0 {
+      // It's the ceiling less the figures shown beside it.
+      for at in 0..region.floor.size {
+        if not blank.floor.has(at) { is_blamed[at] = true }
+      }
+
+      leaks_by_subtraction = true
+    } else if not has_members {
+      leaks_by_emptiness = true
+    } else {
+      continue
+    }
+
+    @exposed.push(blank.node.place)
+  }
+
+  // If the floor uses up the whole ceiling, each blank group has to be 0. A reader doesn't need the
+  // floor's own zeros to see that.
+  for at, node in region.floor {
+    if is_blamed[at] or (leaks_by_emptiness and node.count > 0) { @must_show.push(node.place) }
+  }
+
+  if region.ceiling is some(ceiling) and (leaks_by_subtraction or leaks_by_emptiness) {
+    @must_show.push(ceiling.place)
+  }
+}
+
+// A figure can be one region's floor and another's ceiling, so it may have been listed twice.
+fn in_row_order(places: [Place]) -> List<Place> {
+  var sorted = places.sorted_by(place => place.row)
+  sorted.dedup_by(place => place.row)
+  sorted
+}
