@@ -3,6 +3,7 @@
 
 pub module
 
+import ./src/accounts
 import ./src/figures
 import ./src/nodes
 import ./src/places
@@ -16,11 +17,17 @@ pub type Cost = nodes.Cost
 pub type Points = nodes.Points
 pub type Report = reports.Report
 
+pub type Account = accounts.Account
+pub type Blank = accounts.Blank
+pub type Reason = accounts.Reason
+pub type Move = accounts.Move
+
 pub type TooLarge = figures.TooLarge
 pub type BadFigure = nodes.BadFigure
 pub type Impossible = refusal.Impossible
 
-pub type Outcome { pub readonly report: Report }
+// Publish the report, and keep the account to yourself.
+pub type Outcome { pub readonly report: Report, pub readonly account: Account }
 
 // Withholds each sensitive figure, and the cheapest set of others that keeps them all from being
 // worked out. Each rule is asked once about each figure, parts before their total.
@@ -31,5 +38,5 @@ pub fn protect(
 ) -> Outcome fails BadFigure | Impossible {
   judged = nodes.judge(root, is_sensitive, cost)
   pattern = search.cheapest_pattern(judged) else fail refusal.explain(judged)
-  Outcome { report: reports.publish(root, pattern) }
+  Outcome { report: reports.publish(root, pattern), account: accounts.account_for(judged, pattern) }
 }

@@ -34,6 +34,14 @@ pub type Pattern { pub readonly is_blank: Bool, pub readonly parts: List<Draft>,
 
 type Draft = Frozen<Pattern>
 
+pub fn Pattern.cost(self) -> i128 { @price.cost }
+
+pub fn Pattern.blanks_by_row(self) -> List<Bool> {
+  var rows: List<Bool> = [@is_blank]
+  for part in @parts { rows += part.value.blanks_by_row() }
+  rows
+}
+
 // The best pattern of each kind for one figure and all that's under it. In `giving`, the figure is
 // blank, and blanks lead down from it to a group that has a member to give.
 data Options { cheapest: Draft, shown: Draft?, blank: Draft?, giving: Draft? }

@@ -1,5 +1,5 @@
 import random
-import smallcounts { Cost, Impossible, Place }
+import smallcounts { Account, Cost, Impossible, Move, Place }
 import ./model { Row, World }
 
 fn check_against_model(world: World) {
@@ -13,6 +13,33 @@ fn check_against_model(world: World) {
   expect outcome.report == world.report(shown)
   expect world.exposed_by(shown) == 0
   expect best_price is not none and world.price_of(shown) == best_price
+  check_account(world, shown, outcome.account)
+}
+
+fn check_account(world: World, shown: Int, account: Account) {
+  expect rows_of(account.blanks().map(blank => blank.place)) == world.everything() - shown
+  expect world.price_of(shown) is some(price) and account.total_cost == price.0
+
+  for blank in account.blanks() {
+    at = blank.place.row
+    expect blank.count == world.rows[at].count
+    expect (blank.reason is :sensitive(_)) == world.rows[at].is_sensitive
+
+    match blank.reason {
+      :covers(place) => expect model.has(world.exposed_by(shown + model.bit(at)), place.row)
+      :sensitive(move) => {
+        changed = changed_by(world, move)
+        expect model.has(changed, at) and (changed & shown) == 0
+      }
+    }
+  }
+}
+
+fn changed_by(world: World, move: Move) -> Int {
+  expect model.is_group(world.rows, move.to.row)
+  giver = move.from else return world.row_and_totals(move.to.row)
+  expect model.is_group(world.rows, giver.row) and world.rows[giver.row].count > 0
+  world.row_and_totals(giver.row) ^ world.row_and_totals(move.to.row)
 }
 
 fn rows_of(places: [Place]) -> Int {

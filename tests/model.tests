@@ -18,7 +18,7 @@ pub fn bit(row: Int) -> Int { 1 << row }
 
 pub fn has(set: Int, row: Int) -> Bool { (set & bit(row)) != 0 }
 
-fn is_group(rows: [Row], at: Int) -> Bool {
+pub fn is_group(rows: [Row], at: Int) -> Bool {
   at + 1 == rows.size or rows[at + 1].depth <= rows[at].depth
 }
 
@@ -99,6 +99,12 @@ pub fn World.rows_where(self, is_wanted: fn(Row) -> Bool) -> Int {
 }
 
 pub fn World.everything(self) -> Int { bit(@rows.size) - 1 }
+
+// Returns a row along with all the totals that include it.
+pub fn World.row_and_totals(self, at: Int) -> Int {
+  total = @rows[..at].find_last_where(row => row.depth < @rows[at].depth) else return bit(at)
+  bit(at) + @row_and_totals(total)
+}
 
 // Returns the sensitive rows that have the same value in every table that fits what's shown.
 pub fn World.exposed_by(self, shown: Int) -> Int {
