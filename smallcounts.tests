@@ -1,3 +1,5 @@
+import json
+
 fn staff() -> Figure {
   Figure.total("All staff", [
     Figure.total("Sales", [
@@ -87,4 +89,16 @@ test "a tree that doesn't add up isn't published" {
     is_small,
     by_count,
   ) fails BadFigure.does_not_add_up(_)
+}
+
+test "figures can be read from JSON, and a blank is written as null" {
+  figure = json.decode<Figure>("""
+    \{"name": "All", "count": 41, "parts": [
+      \{"name": "A", "count": 2}, \{"name": "B", "count": 9}, \{"name": "C", "count": 30}
+    ]}
+    """)
+
+  expect json.encode_deep(protect(figure, is_small, by_count).report)
+    == `{"name":"All","count":41,"parts":[{"name":"A","count":null,"parts":[]},`
+      + `{"name":"B","count":null,"parts":[]},{"name":"C","count":30,"parts":[]}]}`
 }

@@ -1,7 +1,11 @@
 // The hierarchy of counts that the user passes in.
 
+import json { Json }
+
 // A named count. If it has parts, it's their total. Otherwise it's a group.
 pub data Figure { name: Text, count: Int, parts: List<Figure> = [] }
+
+Figure is Json
 
 // The parts of the total with this name add up to a number that an Int can't hold.
 pub data TooLarge { name: Text }

@@ -14,7 +14,7 @@ pub data Impossible {
   exposed: List<Place>,
 }
 
-// The message may end up in a log, so it doesn't name the sensitive figures.
+// The message may end up in a log, so it has no counts, and leaves out the list of `exposed`.
 Impossible is Shown {
   fn text(self) -> Text {
     exposed = @exposed.size.with_noun("sensitive figure", "sensitive figures")

@@ -1,10 +1,13 @@
 // The tree that can be published.
 
+import json { Json }
 import ./figures { Figure }
 import ./search { Pattern }
 
 // Has the names and the shape of the user's tree. A count is none if it's withheld, for any reason.
 pub data Report { name: Text, count: Int?, parts: List<Report> = [] }
+
+Report is Json { writes_null = true }
 
 pub fn publish(figure: Figure, pattern: Pattern) -> Report {
   var parts = List<Report>()
