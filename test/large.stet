@@ -1,0 +1,80 @@
+// Protects trees that are far larger than the model can check, and has some of them refused. Any
+// step that took quadratic time in the number of figures would keep this from finishing.
+
+import random
+import smallcounts { Cost, Figure, Impossible, Place, Report }
+
+fn bushy(edit rng: random.Rng, width: Size, levels: Size) -> Figure {
+  claim terminates
+
+  if levels == 0 { return Figure.group("group", rng.below(30)) }
+  Figure.total("total", List.filled_by(width, _ => bushy(edit rng, width, levels - 1)))
+}
+
+// Each total has one group beside the total below it.
+fn deep(edit rng: random.Rng, levels: Int) -> Figure {
+  var figure = Figure.group("group", 1)
+  for _ in 0..levels {
+    var parts: List<Figure> = [Figure.group("group", rng.below(30))]
+    parts.push(figure)
+    figure = Figure.total("total", parts)
+  }
+
+  figure
+}
+
+fn is_small(figure: Figure, _place: Place) -> Bool { figure.count < 5 }
+
+fn by_count(figure: Figure, _place: Place) -> Cost { :points(figure.count) }
+
+// Counts the blanks. It panics at a figure that's altered or sensitive, or that one sum gives away.
+fn checked_blanks(figure: Figure, report: Report) -> Int {
+  if report.count is some(count) and (count != figure.count or count < 5) {
+    panic("a figure is wrongly shown")
+  }
+
+  own = if report.count is none { 1 } else { 0 }
+  if figure.is_total() and own + report.parts.count(part => part.count is none) == 1 {
+    panic("a blank is the only one in its sum")
+  }
+
+  var blanks = own
+  for at, part in figure.parts { blanks += checked_blanks(part, report.parts[at]) }
+  blanks
+}
+
+fn try_protecting(title: Str, root: Figure) {
+  start = Clock.monotonic()
+  outcome = smallcounts.protect(root, is_small, by_count)
+  blanks = outcome.account.blanks().size
+  Console.print("{title}: {blanks} blanks in {Clock.monotonic() - start}")
+  if checked_blanks(root, outcome.report) != blanks { panic("a blank isn't in the account") }
+}
+
+// Only the empty groups are sensitive, and everything else must be shown.
+fn try_refusing(title: Str, root: Figure) {
+  start = Clock.monotonic()
+  _ = smallcounts.protect(
+    root,
+    (figure, _) => figure.count == 0,
+    (figure, _) => {
+      if figure.count == 0 { :points(1) } else { :must_show }
+    },
+  ) catch Impossible(refusal) {
+    return Console.print("{title}: {refusal.exposed.size} exposed in {Clock.monotonic() - start}")
+  }
+
+  panic("empty groups can't protect each other")
+}
+
+fn try_both(title: Str, root: Figure) {
+  try_protecting(title, root)
+  try_refusing(title, root)
+}
+
+fn main() {
+  var rng = random.new(1)
+  try_both("a million groups under one total", bushy(edit rng, width: 1_000_000, levels: 1))
+  try_both("a million groups in six levels", bushy(edit rng, width: 10, levels: 6))
+  try_both("a thousand levels", deep(edit rng, levels: 1000))
+}
