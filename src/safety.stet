@@ -1,0 +1,41 @@
+// Says what it means for a report to be safe, in the words of SPEC.md. None of this is ever run.
+
+import ./figures { Figure }
+import ./reports { Report }
+
+// Values that a reader might suppose a tree to have. They can be larger than any Int.
+pub spec data Table { count: Int, parts: List<Table> }
+
+// The table's numbers are nonnegative, add up, and agree with everything that's published.
+pub spec fn fits(table: Table, report: Report) -> Bool {
+  table.count >= 0
+    and (report.count is none or (report.count is some(shown) and shown == table.count))
+    and table.parts.size == report.parts.size
+    and (table.parts.size == 0 or table.count == table.parts.sum(part => part.count))
+    and every at in 0..table.parts.size { fits(table.parts[at], report.parts[at]) }
+}
+
+// The report has the tree's names and shape, and each count that it shows is the true one.
+pub spec fn is_faithful(figure: Figure, report: Report) -> Bool {
+  report.name == figure.name
+    and (report.count is none or (report.count is some(shown) and shown == figure.count))
+    and report.parts.size == figure.parts.size
+    and every at in 0..figure.parts.size { is_faithful(figure.parts[at], report.parts[at]) }
+}
+
+// A path picks out a figure, by saying which part to take at each level.
+pub spec fn is_blank_at(report: Report, path: [Int]) -> Bool {
+  if path.size == 0 { return report.count is none }
+  0 <= path[0] < report.parts.size and is_blank_at(report.parts[path[0]], path[1..])
+}
+
+pub spec fn differs_at(table: Table, figure: Figure, path: [Int]) -> Bool {
+  if path.size == 0 { return table.count != figure.count }
+  0 <= path[0] < min(table.parts.size, figure.parts.size)
+    and differs_at(table.parts[path[0]], figure.parts[path[0]], path[1..])
+}
+
+// Another table fits everything that's published, and gives this figure a different value.
+pub spec fn is_uncertain(figure: Figure, report: Report, path: [Int]) -> Bool {
+  any table: Table { fits(table, report) and differs_at(table, figure, path) }
+}
