@@ -52,11 +52,26 @@ data Pick { at: Size, draft: Draft, extra: Price }
 type Role = blank | giving
 
 // Returns none if the figures that must be shown leave no safe pattern.
-pub fn cheapest_pattern(root: Node) -> Pattern? { (try options_for(root)).cheapest.into_owned() }
+pub fn cheapest_pattern(root: Node) -> Pattern? {
+  claim if result is some(pattern) { is_sound(root, pattern) }
+  claim if root.can_all_be_withheld() { result is not none }
+
+  (try options_for(root)).cheapest.into_owned()
+}
 
 fn options_for(node: Node) -> Options? {
+  claim if result is some(options) { options.suit(node) }
+  claim if node.can_all_be_withheld() { result is some(options) and options.blank is not none }
+
   var parts = List<Options>()
-  for part in node.parts { parts.push(try options_for(part)) }
+  for at, part in node.parts {
+    invariant all_suit(parts, node.parts[..at])
+    invariant if node.can_all_be_withheld() {
+      every done in parts { done.blank is not none }
+    }
+
+    parts.push(try options_for(part))
+  }
 
   shown = if node.is_sensitive { none } else { cheaper(all_shown(parts), with_exchange(parts)) }
   blank = withheld(node, parts, :blank)
@@ -66,6 +81,12 @@ fn options_for(node: Node) -> Options? {
 
 // The best pattern in which a figure and its own parts are all shown.
 fn all_shown(parts: [Options]) -> Draft? {
+  claim if result is some(draft) {
+    not draft.is_blank
+      and draft.parts.size == parts.size
+      and every at, part in parts { part.shown == draft.parts[at] }
+  }
+
   var drafts = List<Draft>()
   for part in parts { drafts.push(try part.shown) }
   shown_over(drafts)
@@ -74,6 +95,12 @@ fn all_shown(parts: [Options]) -> Draft? {
 // The best pattern in which a total is shown, and one of its parts can give a member to another.
 // If the same part is the best in both roles, it plays one of them in the best pair.
 fn with_exchange(parts: [Options]) -> Draft? {
+  claim every node: Node {
+    if result is some(draft) and all_suit(parts, node.parts) and not node.is_sensitive {
+      is_sound(node, draft.value) and not draft.is_blank
+    }
+  }
+
   giver = try best_pick(parts, :giving, except: none)
   taker = try best_pick(parts, :blank, except: none)
   cheaper(with_partner(parts, giver, :blank), with_partner(parts, taker, :giving))
@@ -88,6 +115,12 @@ fn with_partner(parts: [Options], first: Pick, role: Role) -> Draft? {
 
 // The best pattern in which a figure is blank, and can play the role.
 fn withheld(node: Node, parts: [Options], role: Role) -> Draft? {
+  claim if result is some(draft) and all_suit(parts, node.parts) {
+    is_sound(node, draft.value)
+      and draft.is_blank
+      and (role == :blank or can_give(node, draft.value))
+  }
+
   :points(points) = node.cost else return none
   if role == :giving and node.count == 0 { return none }
 
@@ -103,6 +136,12 @@ fn withheld(node: Node, parts: [Options], role: Role) -> Draft? {
 
 // Finds the part that can play the role for the least extra price. A tie goes to the first.
 fn best_pick(parts: [Options], role: Role, except: Size?) -> Pick? {
+  claim if result is some(pick) {
+    pick.at < parts.size and pick.at != except and parts[pick.at].playing(role) == pick.draft
+  }
+
+  claim result is not none or every at, part in parts { at == except or part.playing(role) is none }
+
   var best: Pick? = none
   for at, part in parts {
     if at == except { continue }
@@ -143,4 +182,40 @@ fn cheaper(first: Draft?, second: Draft?) -> Draft? {
   a = first else return second
   b = second else return first
   if b.price < a.price { b } else { a }
+}
+
+// The pattern follows the user's rules, and has the form that's described at the top of this file.
+pub spec fn is_sound(node: Node, pattern: Pattern) -> Bool {
+  size = node.parts.size
+  pattern.parts.size == size
+    and (every at in 0..size { is_sound(node.parts[at], pattern.parts[at].value) })
+    and if pattern.is_blank {
+      node.cost != :must_show and (size == 0 or any at in 0..size { pattern.parts[at].is_blank })
+    } else {
+      not node.is_sensitive
+        and ((every at in 0..size { not pattern.parts[at].is_blank }) or any giver in 0..size {
+          can_give(node.parts[giver], pattern.parts[giver].value)
+            and any taker in 0..size { taker != giver and pattern.parts[taker].is_blank }
+        })
+    }
+}
+
+pub spec fn can_give(node: Node, pattern: Pattern) -> Bool {
+  size = node.parts.size
+  pattern.is_blank
+    and node.count != 0
+    and pattern.parts.size == size
+    and (size == 0 or any at in 0..size { can_give(node.parts[at], pattern.parts[at].value) })
+}
+
+// Each option is sound, and is of the kind that its name says.
+spec fn Options.suit(self, node: Node) -> Bool {
+  is_sound(node, @cheapest.value)
+    and (if @shown is some(draft) { is_sound(node, draft.value) and not draft.is_blank })
+    and (if @blank is some(draft) { is_sound(node, draft.value) and draft.is_blank })
+    and (if @giving is some(draft) { is_sound(node, draft.value) and can_give(node, draft.value) })
+}
+
+spec fn all_suit(options: [Options], nodes: [Node]) -> Bool {
+  options.size == nodes.size and every at in 0..nodes.size { options[at].suit(nodes[at]) }
 }

@@ -4,8 +4,8 @@
 import random
 import smallcounts { Cost, Figure, Impossible, Place, Report }
 
+// allow(may-not-terminate): `levels` counts down from at most 6.
 fn bushy(edit rng: random.Rng, width: Size, levels: Size) -> Figure {
-  // allow(may-not-terminate): `levels` counts down from at most 6.
   if levels == 0 { return Figure.group("group", rng.below(30)) }
   Figure.total("total", List.filled_by(width, _ => bushy(edit rng, width, levels - 1)))
 }
