@@ -9,7 +9,10 @@ import ./src/nodes
 import ./src/places
 import ./src/refusal
 import ./src/reports
+import ./src/routes
+import ./src/safety
 import ./src/search
+import ./src/soundness
 
 pub type Figure = figures.Figure
 pub type Place = places.Place
@@ -36,7 +39,30 @@ pub fn protect(
   is_sensitive: fn(Figure, Place) -> Bool,
   cost: fn(Figure, Place) -> Cost,
 ) -> Outcome fails BadFigure | Impossible {
+  claim if succeeds { safety.is_faithful(root, result.report) }
+  claim if succeeds {
+    last nodes.judge returned answers and safety.obeys(answers, result.report)
+  }
+
+  claim if succeeds {
+    every path: List<Int> {
+      if safety.is_blank_at(result.report, path) { safety.is_uncertain(root, result.report, path) }
+    }
+  }
+
+  claim (fails BadFigure) == not root.is_consistent()
+  claim if last nodes.judge returned answers and answers.can_all_be_withheld() { succeeds }
+
   judged = nodes.judge(root, is_sensitive, cost)
   pattern = search.cheapest_pattern(judged) else fail refusal.explain(judged)
-  Outcome { report: reports.publish(root, pattern), account: accounts.account_for(judged, pattern) }
+  report = reports.publish(root, pattern)
+
+  proof soundness.report_is_routed(root, judged, pattern, report)
+  prove every path: List<Int> {
+    if safety.is_blank_at(report, path) { safety.is_uncertain(root, report, path) }
+  } by {
+    routes.blank_is_uncertain(root, report, path)
+  }
+
+  Outcome { report, account: accounts.account_for(judged, pattern) }
 }

@@ -31,7 +31,16 @@ pub fn Figure.adds_up(self) -> Bool { not @is_total() or @count == sum_of(@parts
 
 // No list of Ints is long enough to overflow an i128.
 fn sum_of(figures: [Figure]) -> i128 {
+  claim result == figures.sum(figure => figure.count)
+
   var sum: i128 = 0
   for figure in figures { sum += i128(figure.count) }
   sum
+}
+
+// No count is negative, and every total is the sum of its parts.
+pub spec fn Figure.is_consistent(self) -> Bool {
+  @count >= 0
+    and (@parts.size == 0 or @count == @parts.sum(part => part.count))
+    and every part in @parts { part.is_consistent() }
 }

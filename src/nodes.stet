@@ -31,6 +31,9 @@ pub fn judge(
   is_sensitive: fn(Figure, Place) -> Bool,
   cost: fn(Figure, Place) -> Cost,
 ) -> Node fails BadFigure {
+  claim if succeeds { result.stands_for(figure) }
+  claim fails == not figure.is_consistent()
+
   var last_row: Size = 0
   judge_at(figure, places.top(figure.name), edit last_row, is_sensitive, cost)
 }
@@ -42,8 +45,15 @@ fn judge_at(
   is_sensitive: fn(Figure, Place) -> Bool,
   cost: fn(Figure, Place) -> Cost,
 ) -> Node fails BadFigure {
+  claim if succeeds { result.stands_for(figure) }
+  claim fails == not figure.is_consistent()
+
   var parts = List<Node>()
-  for part in figure.parts {
+  for at, part in figure.parts {
+    invariant parts.size == at and every i in 0..at {
+      figure.parts[i].is_consistent() and parts[i].stands_for(figure.parts[i])
+    }
+
     last_row += 1
     parts.push(judge_at(part, place.part(part.name, last_row), edit last_row, is_sensitive, cost))
   }
@@ -58,4 +68,11 @@ fn judge_at(
     place,
     parts,
   }
+}
+
+// The node has the figure's shape and counts.
+pub spec fn Node.stands_for(self, figure: Figure) -> Bool {
+  @count == figure.count
+    and @parts.size == figure.parts.size
+    and every at in 0..@parts.size { @parts[at].stands_for(figure.parts[at]) }
 }

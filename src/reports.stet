@@ -10,6 +10,8 @@ pub data Report { name: Text, count: Int?, parts: List<Report> = [] }
 Report is Json { writes_null = true }
 
 pub fn publish(figure: Figure, pattern: Pattern) -> Report {
+  claim follows(result, figure, pattern)
+
   var parts = List<Report>()
   for at, part in figure.parts { parts.push(publish(part, pattern.parts[at].value)) }
   Report { name: figure.name, count: if pattern.is_blank { none } else { figure.count }, parts }
@@ -27,4 +29,13 @@ Report is Shown {
 fn Report.add_lines(self, edit lines: List<Text>, indent: Str) {
   lines.push("{indent}{@name}: {@count.map(count => "{count}") else "*"}")
   for part in @parts { part.add_lines(edit lines, "{indent}  ") }
+}
+
+// The report is the figure, with just the pattern's blanks.
+pub spec fn follows(report: Report, figure: Figure, pattern: Pattern) -> Bool {
+  report.name == figure.name
+    and (if pattern.is_blank { report.count is none } else { report.count == figure.count })
+    and report.parts.size == figure.parts.size
+    and pattern.parts.size >= figure.parts.size
+    and every at, part in figure.parts { follows(report.parts[at], part, pattern.parts[at].value) }
 }

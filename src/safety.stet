@@ -1,6 +1,7 @@
 // Says what it means for a report to be safe, in the words of SPEC.md. None of this is ever run.
 
 import ./figures { Figure }
+import ./nodes { Node }
 import ./reports { Report }
 
 // Values that a reader might suppose a tree to have. They can be larger than any Int.
@@ -21,6 +22,13 @@ pub spec fn is_faithful(figure: Figure, report: Report) -> Bool {
     and (report.count is none or (report.count is some(shown) and shown == figure.count))
     and report.parts.size == figure.parts.size
     and every at in 0..figure.parts.size { is_faithful(figure.parts[at], report.parts[at]) }
+}
+
+// Each sensitive figure is blank, and each one that must be shown is shown.
+pub spec fn obeys(node: Node, report: Report) -> Bool {
+  (if report.count is none { node.cost != :must_show } else { not node.is_sensitive })
+    and report.parts.size == node.parts.size
+    and every at in 0..node.parts.size { obeys(node.parts[at], report.parts[at]) }
 }
 
 // A path picks out a figure, by saying which part to take at each level.

@@ -1,0 +1,28 @@
+// Carries what's proved of the search's pattern over to the report. None of this is ever run.
+
+import ./figures { Figure }
+import ./nodes { Node }
+import ./reports { Report }
+import ./routes
+import ./safety
+import ./search { Pattern }
+
+pub proof fn report_is_routed(figure: Figure, node: Node, pattern: Pattern, report: Report) {
+  require figure.is_consistent(), node.stands_for(figure)
+  require search.is_sound(node, pattern), reports.follows(report, figure, pattern)
+  claim safety.is_faithful(figure, report) and safety.obeys(node, report)
+  claim routes.is_routed(figure, report)
+  claim if search.can_give(node, pattern) { routes.can_give(figure, report) }
+
+  prove every at in 0..figure.parts.size {
+    safety.is_faithful(figure.parts[at], report.parts[at])
+      and safety.obeys(node.parts[at], report.parts[at])
+      and routes.is_routed(figure.parts[at], report.parts[at])
+      and (report.parts[at].count is none) == pattern.parts[at].is_blank
+      and if search.can_give(node.parts[at], pattern.parts[at].value) {
+        routes.can_give(figure.parts[at], report.parts[at])
+      }
+  } by {
+    report_is_routed(figure.parts[at], node.parts[at], pattern.parts[at].value, report.parts[at])
+  }
+}
