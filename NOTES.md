@@ -20,3 +20,16 @@
 5. No cheaper choice of blanks would have been safe.
 6. The publishable tree doesn't say which blanks are the sensitive ones, or what any blank holds.
 7. The private account has a true reason for every blank.
+
+## Other rules
+- Sibling figures may have the same name. A place's `row` tells them apart.
+- A total with no parts is a group of 0. `Figure.total` fails with `TooLarge` if its sum isn't an Int.
+- A figure that's both sensitive and `:must_show` makes protection impossible. Neither rule wins.
+- Each rule is asked once about each figure, parts before their total, and never about a figure that's
+  negative or doesn't add up. The first such figure in that order is the one reported.
+- The same input always gives the same blanks. Between equally good siblings, the first is withheld.
+- A refusal blames the nearest figures that give something away. If those are allowed to be blank,
+  the next call may blame others beyond them.
+- A refusal's message names the figures to blame and says how many are exposed. It has none of the
+  tree's counts.
+- No depth is refused, but a tree of many tens of thousands of levels can overflow the stack.
