@@ -10,6 +10,9 @@
   probably 1 and 1, although 0 and 2 fit as well.
 - **Whom does a refusal name?** "Names them" could mean the figures that must be shown or the
   sensitive ones. A refusal lists both.
+- **May a refusal's message name a sensitive figure?** It does if that figure is also `:must_show`,
+  since SPEC.md says to name such figures. Even when it names only others, they point to what's
+  exposed. So README.md says to keep the message private.
 
 ## What must always hold
 1. Nobody can work out a sensitive figure: another table of nonnegative whole numbers fits

@@ -49,7 +49,7 @@ demo/main.stet is a longer program, which also handles a refusal.
 | `protect` fails with | When |
 |-|-|
 | `BadFigure` | A count is `:negative(place)`, or a total `:does_not_add_up(place)`. |
-| `Impossible` | No choice of blanks is safe. `must_show` lists the figures to blame, and `exposed` the sensitive ones that they give away. Keep both private. |
+| `Impossible` | No choice of blanks is safe. `must_show` lists the figures to blame, and `exposed` the sensitive ones that they give away. Keep both private, and the message too: it has no counts, but it names the figures to blame, and one of those may be sensitive itself. |
 
 A million figures take about a second, and some 600 MB.
 

@@ -14,7 +14,8 @@ pub data Impossible {
   exposed: List<Place>,
 }
 
-// The message may end up in a log, so it has no counts, and leaves out the list of `exposed`.
+// The message may end up in a log, so it has no counts, and leaves out the list of `exposed`. It's
+// still private: a sensitive figure that must be shown is to blame, and so is named.
 Impossible is Shown {
   fn text(self) -> Text {
     exposed = @exposed.size.with_noun("sensitive figure", "sensitive figures")

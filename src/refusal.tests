@@ -40,7 +40,17 @@ test "every conflict is reported, and a figure that can be protected isn't" {
   ])) == "all! b! d! e! => a? c?"
 }
 
-test "the message names what must be shown, and no sensitive figure or count" {
+test "the message names the figures to blame, and only counts the exposed ones" {
   found = explain(judged(total("all!", [group("a?", 2), group("b!", 9)])))
+  expect "{found}" == "can't protect 1 sensitive figure while showing all!; all! / b!"
+}
+
+test "the message does name a sensitive figure that must be shown, since it's to blame" {
+  found = explain(judged(total("all", [group("a?!", 2), group("b?", 3), group("c", 9)])))
+  expect "{found}" == "can't protect 1 sensitive figure while showing all / a?!"
+}
+
+test "the message is the same whatever the counts are" (small: u32, large: u32) {
+  found = explain(judged(total("all!", [group("a?", small), group("b!", Int(large) + 1)])))
   expect "{found}" == "can't protect 1 sensitive figure while showing all!; all! / b!"
 }
