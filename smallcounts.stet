@@ -39,6 +39,14 @@ pub fn protect(
   is_sensitive: fn(Figure, Place) -> Bool,
   cost: fn(Figure, Place) -> Cost,
 ) -> Outcome fails BadFigure | Impossible {
+  // In the claims below, `answers` is just what the rules say of each figure, at its true place.
+  claim if root.is_consistent() {
+    last nodes.judge returned answers
+      and answers.stands_for(root)
+      and answers.is_top_of(root)
+      and answers.records(root, is_sensitive, cost)
+  }
+
   claim if succeeds { safety.is_faithful(root, result.report) }
   claim if succeeds {
     last nodes.judge returned answers and safety.obeys(answers, result.report)

@@ -44,3 +44,18 @@ pub spec fn Figure.is_consistent(self) -> Bool {
     and (@parts.size == 0 or @count == @parts.sum(part => part.count))
     and every part in @parts { part.is_consistent() }
 }
+
+// The number of figures in the tree.
+pub spec fn Figure.rows(self) -> Int {
+  claim result >= 1
+
+  1 + @parts.sum(part => part.rows())
+}
+
+// How many rows below its total a part is listed.
+pub spec fn Figure.offset_of(self, at: Int) -> Int {
+  require 0 <= at <= @parts.size
+  claim result >= 1
+
+  1 + @parts[..at].sum(part => part.rows())
+}

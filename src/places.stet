@@ -16,20 +16,36 @@ pub Place is Shown {
 }
 
 internal fn top(name: Str) -> Place {
+  claim result.row == 0 and result.depth == 0 and result.lineage() == [name]
+
   Place { row: 0, depth: 0, path: Frozen.of(Path { name, above: none }) }
 }
 
 internal fn Place.part(self, name: Str, row: Size) -> Place {
+  claim result.row == row and result.depth == @depth + 1 and result.lineage() == @lineage() + [name]
+
   Place { row, depth: @depth + 1, path: Frozen.of(Path { name, above: @path }) }
 }
 
 // Returns the names that lead from the grand total down to the figure, including both.
 pub fn Place.names(self) -> List<Text> {
+  claim result == @lineage()
+
   var names = List<Text>(), next: Frozen<Path>? = @path
   while next is some(path) {
+    invariant @lineage()
+      == if next is some(rest) { rest.value.lineage() + names.reversed() } else { names.reversed() }
+
     names.push(path.name)
     next = path.above
   }
 
   names.reversed()
+}
+
+// The names that `names` returns, for claims to use.
+pub spec fn Place.lineage(self) -> [Text] { @path.value.lineage() }
+
+spec fn Path.lineage(self) -> [Text] {
+  if @above is some(above) { above.value.lineage() + [@name] } else { [@name] }
 }
