@@ -13,6 +13,8 @@
 // into such moves. And a total only needs to know whether each part is shown, blank or able to
 // give. So the best pattern of each kind, found from the groups upward, leads to the best overall.
 
+part search_prices
+
 import ./nodes { Node }
 
 // Among patterns of equal cost, the one with fewer blanks wins, so that no blank is needless even
@@ -55,6 +57,14 @@ type Role = blank | giving
 pub fn cheapest_pattern(root: Node) -> Pattern? {
   claim if result is some(pattern) { is_sound(root, pattern) }
   claim if root.can_all_be_withheld() { result is not none }
+  claim if result is some(pattern) { is_priced(root, pattern) }
+
+  // It finds a pattern whenever there's a sound one, and no sound one is better.
+  claim every rival: Pattern {
+    if is_sound(root, rival) {
+      result is some(best) and weight(root, best) <= weight(root, rival)
+    }
+  }
 
   (try options_for(root)).cheapest.into_owned()
 }
@@ -62,6 +72,10 @@ pub fn cheapest_pattern(root: Node) -> Pattern? {
 fn options_for(node: Node) -> Options? {
   claim if result is some(options) { options.suit(node) }
   claim if node.can_all_be_withheld() { result is some(options) and options.blank is not none }
+  claim if result is some(options) { options.are_priced(node) }
+  claim every rival: Pattern {
+    if is_sound(node, rival) { result is some(options) and options.beat(node, rival) }
+  }
 
   var parts = List<Options>()
   for at, part in node.parts {
@@ -70,12 +84,29 @@ fn options_for(node: Node) -> Options? {
       every done in parts { done.blank is not none }
     }
 
+    invariant all_priced(parts, node.parts[..at])
+    invariant every rival: Pattern {
+      if is_sound(node, rival) {
+        every i in 0..at { parts[i].beat(node.parts[i], rival.parts[i].value) }
+      }
+    }
+
     parts.push(try options_for(part))
   }
 
   shown = if node.is_sensitive { none } else { cheaper(all_shown(parts), with_exchange(parts)) }
   blank = withheld(node, parts, :blank)
   giving = withheld(node, parts, :giving)
+
+  proof price_is_true(node, parts, shown)
+  proof price_is_true(node, parts, blank)
+  proof price_is_true(node, parts, giving)
+  prove every rival: Pattern {
+    if is_sound(node, rival) { are_as_good(shown, blank, giving, node, rival) }
+  } by {
+    if is_sound(node, rival) { best_of_each_kind(node, parts, shown, blank, giving, rival) }
+  }
+
   Options { cheapest: try cheaper(shown, blank), shown, blank, giving }
 }
 
@@ -86,6 +117,9 @@ fn all_shown(parts: [Options]) -> Draft? {
       and draft.parts.size == parts.size
       and every at, part in parts { part.shown == draft.parts[at] }
   }
+
+  claim if every part in parts { part.shown is not none } { result is not none }
+  claim if result is some(draft) { adds_up(draft.value, 0) and is_made_of(draft.value, parts) }
 
   var drafts = List<Draft>()
   for part in parts { drafts.push(try part.shown) }
@@ -100,6 +134,9 @@ fn with_exchange(parts: [Options]) -> Draft? {
       is_sound(node, draft.value) and not draft.is_blank
     }
   }
+
+  claim if result is some(draft) { adds_up(draft.value, 0) and is_made_of(draft.value, parts) }
+  claim beats_every_exchange(result, parts)
 
   giver = try best_pick(parts, :giving, except: none)
   taker = try best_pick(parts, :blank, except: none)
@@ -121,6 +158,12 @@ fn withheld(node: Node, parts: [Options], role: Role) -> Draft? {
       and (role == :blank or can_give(node, draft.value))
   }
 
+  claim if result is some(draft) {
+    adds_up(draft.value, weight_of_blank(node)) and is_made_of(draft.value, parts)
+  }
+
+  claim beats_every_pick(result, node, parts, role)
+
   :points(points) = node.cost else return none
   if role == :giving and node.count == 0 { return none }
 
@@ -141,9 +184,26 @@ fn best_pick(parts: [Options], role: Role, except: Size?) -> Pick? {
   }
 
   claim result is not none or every at, part in parts { at == except or part.playing(role) is none }
+  claim if result is some(pick) {
+    every at, part in parts {
+      if at != except and part.playing(role) is not none {
+        parts[pick.at].extra_for(role) <= part.extra_for(role)
+      }
+    }
+  }
 
   var best: Pick? = none
   for at, part in parts {
+    invariant if best is some(pick) {
+      pick.at < at and pick.extra.weight() == parts[pick.at].extra_for(role)
+    }
+
+    invariant every i in 0..at {
+      if i != except and parts[i].playing(role) is not none {
+        best is some(pick) and pick.extra.weight() <= parts[i].extra_for(role)
+      }
+    }
+
     if at == except { continue }
     draft = part.playing(role) else continue
     extra = draft.price.minus(part.cheapest.price)
@@ -172,6 +232,8 @@ fn shown_over(take parts: List<Draft>) -> Draft {
 }
 
 fn price_of(drafts: [Draft]) -> Price {
+  claim result.weight() == drafts.sum(draft => draft.price.weight())
+
   var price = Price { cost: 0, blanks: 0 }
   for draft in drafts { price = price.plus(draft.price) }
   price
