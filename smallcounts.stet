@@ -4,7 +4,9 @@
 pub module
 
 import ./src/accounts
+import ./src/completeness
 import ./src/figures
+import ./src/losses
 import ./src/nodes
 import ./src/places
 import ./src/refusal
@@ -58,10 +60,35 @@ pub fn protect(
     }
   }
 
+  // The report is acceptable. If any report is, the tree isn't refused, and its blanks cost no
+  // more.
+  claim if succeeds {
+    last nodes.judge returned answers and safety.is_acceptable(root, answers, result.report)
+  }
+
+  claim if last nodes.judge returned answers {
+    every rival: Report {
+      if safety.is_acceptable(root, answers, rival) {
+        succeeds and safety.loss(answers, result.report).is_at_most(safety.loss(answers, rival))
+      }
+    }
+  }
+
+  claim if succeeds {
+    last nodes.judge returned answers
+      and result.account.total_cost == safety.loss(answers, result.report).points
+  }
+
   claim (fails BadFigure) == not root.is_consistent()
   claim if last nodes.judge returned answers and answers.can_all_be_withheld() { succeeds }
 
   judged = nodes.judge(root, is_sensitive, cost)
+  prove every rival: Report {
+    if safety.is_acceptable(root, judged, rival) {
+      search.is_sound(judged, completeness.pattern_within(judged, root, rival))
+    }
+  }
+
   pattern = search.cheapest_pattern(judged) else fail refusal.explain(judged)
   report = reports.publish(root, pattern)
 
@@ -70,6 +97,21 @@ pub fn protect(
     if safety.is_blank_at(report, path) { safety.is_uncertain(root, report, path) }
   } by {
     routes.blank_is_uncertain(root, report, path)
+  }
+
+  proof soundness.report_is_acceptable(root, judged, report)
+  proof losses.report_weighs_the_same(root, judged, pattern, report)
+  proof losses.blanks_are_few(root, judged, report)
+  prove every rival: Report {
+    if safety.is_acceptable(root, judged, rival) {
+      safety.loss(judged, report).is_at_most(safety.loss(judged, rival))
+    }
+  } by {
+    losses.blanks_are_few(root, judged, rival)
+    if safety.is_acceptable(root, judged, rival) {
+      prove search.weight(judged, pattern)
+        <= search.weight(judged, completeness.pattern_within(judged, root, rival))
+    }
   }
 
   Outcome { report, account: accounts.account_for(judged, pattern) }

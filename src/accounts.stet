@@ -42,6 +42,8 @@ fn describe(reason: Reason) -> Text {
 
 // The pattern has to be the search's own, which has no needless blank.
 pub fn account_for(root: Node, pattern: Pattern) -> Account {
+  claim result.total_cost == pattern.cost()
+
   is_blank = pattern.blanks_by_row()
   var blanks = List<Blank>()
   for region in regions.regions_of(root, node => is_blank[node.place.row]) {

@@ -33,6 +33,7 @@ pub fn judge(
 ) -> Node fails BadFigure {
   claim if succeeds { result.stands_for(figure) and result.is_top_of(figure) }
   claim if succeeds { result.records(figure, is_sensitive, cost) }
+  claim if succeeds { figure.rows() <= Size.largest() + 1 }
   claim fails == not figure.is_consistent()
 
   var last_row: Size = 0

@@ -47,3 +47,45 @@ pub spec fn differs_at(table: Table, figure: Figure, path: [Int]) -> Bool {
 pub spec fn is_uncertain(figure: Figure, report: Report, path: [Int]) -> Bool {
   any table: Table { fits(table, report) and differs_at(table, figure, path) }
 }
+
+// The report is one that the user could publish: it's true, it follows the rules, and no sensitive
+// figure can be worked out from it.
+pub spec fn is_acceptable(figure: Figure, node: Node, report: Report) -> Bool {
+  is_faithful(figure, report) and obeys(node, report) and every path: Path {
+    if is_sensitive_at(node, path.steps) { is_uncertain(figure, report, path.steps) }
+  }
+}
+
+// A path of any length.
+pub spec data Path { steps: List<Int> }
+
+pub spec fn is_sensitive_at(node: Node, path: [Int]) -> Bool {
+  if path.size == 0 { return node.is_sensitive }
+  0 <= path[0] < node.parts.size and is_sensitive_at(node.parts[path[0]], path[1..])
+}
+
+pub spec data Loss { points: Int, blanks: Int }
+
+// The total cost of a report's blanks, and how many there are.
+pub spec fn loss(node: Node, report: Report) -> Loss {
+  if report.parts.size != node.parts.size { return Loss { points: 0, blanks: 0 } }
+  under = loss_in_parts(node, report, node.parts.size)
+  if report.count is not none { return under }
+  own = if node.cost is :points(points) { points } else { 0 }
+  Loss { points: under.points + own, blanks: under.blanks + 1 }
+}
+
+// The same, for a figure's first `count` parts.
+pub spec fn loss_in_parts(node: Node, report: Report, count: Int) -> Loss {
+  require 0 <= count <= node.parts.size, report.parts.size == node.parts.size
+
+  if count == 0 { return Loss { points: 0, blanks: 0 } }
+  before = loss_in_parts(node, report, count - 1)
+  last = loss(node.parts[count - 1], report.parts[count - 1])
+  Loss { points: before.points + last.points, blanks: before.blanks + last.blanks }
+}
+
+// It costs less, or it costs the same and has no more blanks.
+pub spec fn Loss.is_at_most(self, other: Loss) -> Bool {
+  @points < other.points or (@points == other.points and @blanks <= other.blanks)
+}

@@ -181,3 +181,10 @@ proof fn prices_add_up(node: Node, pattern: Pattern, count: Int) {
 
   if count > 0 { prices_add_up(node, pattern, count - 1) }
 }
+
+// Makes a pattern for a proof to use as a rival. Nothing reads its price.
+pub spec fn rival_of(is_blank: Bool, parts: [Frozen<Pattern>]) -> Pattern {
+  claim result.is_blank == is_blank and result.parts == parts
+
+  Pattern { is_blank, parts, price: Price { cost: 0, blanks: 0 } }
+}

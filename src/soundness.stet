@@ -26,3 +26,26 @@ pub proof fn report_is_routed(figure: Figure, node: Node, pattern: Pattern, repo
     report_is_routed(figure.parts[at], node.parts[at], pattern.parts[at].value, report.parts[at])
   }
 }
+
+pub proof fn report_is_acceptable(figure: Figure, node: Node, report: Report) {
+  require safety.is_faithful(figure, report),
+    safety.obeys(node, report),
+    routes.is_routed(figure, report)
+  claim safety.is_acceptable(figure, node, report)
+
+  prove every path: safety.Path {
+    if safety.is_sensitive_at(node, path.steps) { safety.is_uncertain(figure, report, path.steps) }
+  } by {
+    sensitive_is_blank(node, report, path.steps)
+    routes.blank_is_uncertain(figure, report, path.steps)
+  }
+}
+
+proof fn sensitive_is_blank(node: Node, report: Report, path: [Int]) {
+  require safety.obeys(node, report), safety.is_sensitive_at(node, path)
+  claim safety.is_blank_at(report, path)
+
+  if path.size > 0 {
+    sensitive_is_blank(node.parts[path[0]], report.parts[path[0]], path[1..])
+  }
+}

@@ -1,0 +1,301 @@
+// Proves that the search overlooks nothing. Take any acceptable report, and show each blank that a
+// reader could have worked out anyway. What's left is a sound pattern, which weighs no more. None
+// of this is ever run.
+
+import ./figures { Figure }
+import ./losses
+import ./nodes { Node }
+import ./reports { Report }
+import ./routes { can_give }
+import ./safety { Table, differs_at, fits, is_faithful, is_sensitive_at, obeys }
+import ./search { Pattern }
+
+// Blanks lead down from this figure to a group, which could take another member.
+spec fn can_take(report: Report) -> Bool {
+  report.count is none and (report.parts.size == 0 or any part in report.parts { can_take(part) })
+}
+
+// Says whether the rest of the tree could make up for it if a figure were larger, or smaller.
+spec data Room { may_rise: Bool, may_fall: Bool }
+
+spec fn rises(report: Report, room: Room) -> Bool { room.may_rise and can_take(report) }
+
+spec fn falls(figure: Figure, report: Report, room: Room) -> Bool {
+  room.may_fall and can_give(figure, report)
+}
+
+// A part can change along with its total, or else against a sibling.
+spec fn room_of_part(figure: Figure, report: Report, room: Room, at: Int) -> Room {
+  require report.parts.size == figure.parts.size
+
+  size = figure.parts.size
+  Room {
+    may_rise: rises(report, room) or any other in 0..size {
+      other != at and can_give(figure.parts[other], report.parts[other])
+    },
+    may_fall: falls(figure, report, room)
+      or any other in 0..size { other != at and can_take(report.parts[other]) },
+  }
+}
+
+// The pattern has just those of the report's blanks that could rise or fall.
+spec fn is_trimmed(pattern: Pattern, figure: Figure, report: Report, room: Room) -> Bool {
+  pattern.is_blank == (rises(report, room) or falls(figure, report, room))
+    and report.parts.size == figure.parts.size
+    and pattern.parts.size == figure.parts.size
+    and every at in 0..figure.parts.size {
+      is_trimmed(
+        pattern.parts[at].value,
+        figure.parts[at],
+        report.parts[at],
+        room_of_part(figure, report, room, at),
+      )
+    }
+}
+
+spec fn trimmed(figure: Figure, report: Report, room: Room) -> Pattern {
+  require is_faithful(figure, report)
+  claim is_trimmed(result, figure, report, room)
+
+  var parts = List<Frozen<Pattern>>()
+  for at, part in figure.parts {
+    invariant parts.size == at and every i in 0..at {
+      is_trimmed(
+        parts[i].value,
+        figure.parts[i],
+        report.parts[i],
+        room_of_part(figure, report, room, i),
+      )
+    }
+
+    parts.push(Frozen.of(trimmed(part, report.parts[at], room_of_part(figure, report, room, at))))
+  }
+
+  search.rival_of(rises(report, room) or falls(figure, report, room), parts)
+}
+
+// A table can only make a figure larger if it can take a member, or smaller if it can give one.
+proof fn change_needs_blanks(table: Table, figure: Figure, report: Report) {
+  require figure.is_consistent(), is_faithful(figure, report), fits(table, report)
+  claim if table.count > figure.count { can_take(report) }
+  claim if table.count < figure.count { can_give(figure, report) }
+
+  prove every at in 0..figure.parts.size {
+    (if table.parts[at].count > figure.parts[at].count { can_take(report.parts[at]) })
+      and if table.parts[at].count < figure.parts[at].count {
+        can_give(figure.parts[at], report.parts[at])
+      }
+  } by {
+    change_needs_blanks(table.parts[at], figure.parts[at], report.parts[at])
+  }
+
+  sums_differ(table.parts, figure.parts, -1)
+}
+
+// If the parts differ in sum, leaving out the one at `except`, then one of them differs in that
+// way.
+proof fn sums_differ(tables: [Table], figures: [Figure], except: Int) {
+  require tables.size == figures.size
+
+  spec left_out = if 0 <= except < tables.size {
+    tables[except].count - figures[except].count
+  } else {
+    0
+  }
+
+  spec change = tables.sum(table => table.count) - figures.sum(figure => figure.count) - left_out
+
+  claim if change > 0 {
+    any at in 0..tables.size { at != except and tables[at].count > figures[at].count }
+  }
+
+  claim if change < 0 {
+    any at in 0..tables.size { at != except and tables[at].count < figures[at].count }
+  }
+
+  if tables.size > 0 {
+    sums_differ(tables[..tables.size - 1], figures[..tables.size - 1], except)
+  }
+}
+
+spec fn is_withheld_at(pattern: Pattern, path: [Int]) -> Bool {
+  if path.size == 0 { return pattern.is_blank }
+  0 <= path[0] < pattern.parts.size and is_withheld_at(pattern.parts[path[0]].value, path[1..])
+}
+
+spec fn Room.allows(self, change: Int) -> Bool {
+  (change <= 0 or @may_rise) and (change >= 0 or @may_fall)
+}
+
+// Trimming keeps each blank that some table gives a different value.
+proof fn doubt_is_kept(
+  table: Table,
+  figure: Figure,
+  report: Report,
+  room: Room,
+  pattern: Pattern,
+  path: [Int],
+) {
+  require figure.is_consistent(),
+    is_faithful(figure, report),
+    is_trimmed(pattern, figure, report, room)
+  require fits(table, report),
+    differs_at(table, figure, path),
+    room.allows(table.count - figure.count)
+  claim is_withheld_at(pattern, path)
+
+  change_needs_blanks(table, figure, report)
+  if path.size > 0 {
+    at = path[0]
+    part_has_room(table, figure, report, room, at)
+    doubt_is_kept(
+      table.parts[at],
+      figure.parts[at],
+      report.parts[at],
+      room_of_part(figure, report, room, at),
+      pattern.parts[at].value,
+      path[1..],
+    )
+  }
+}
+
+proof fn part_has_room(table: Table, figure: Figure, report: Report, room: Room, at: Int) {
+  require figure.is_consistent(), is_faithful(figure, report), fits(table, report)
+  require room.allows(table.count - figure.count), 0 <= at < figure.parts.size
+  claim room_of_part(figure, report, room, at)
+    .allows(table.parts[at].count - figure.parts[at].count)
+
+  change_needs_blanks(table, figure, report)
+  sums_differ(table.parts, figure.parts, at)
+  prove every other in 0..figure.parts.size {
+    (if table.parts[other].count > figure.parts[other].count { can_take(report.parts[other]) })
+      and if table.parts[other].count < figure.parts[other].count {
+        can_give(figure.parts[other], report.parts[other])
+      }
+  } by {
+    change_needs_blanks(table.parts[other], figure.parts[other], report.parts[other])
+  }
+}
+
+spec fn withholds_sensitive(node: Node, pattern: Pattern) -> Bool {
+  (pattern.is_blank or not node.is_sensitive)
+    and pattern.parts.size == node.parts.size
+    and every at in 0..node.parts.size {
+      withholds_sensitive(node.parts[at], pattern.parts[at].value)
+    }
+}
+
+// Leads to a sensitive figure that the pattern shows.
+spec fn path_to_shown(
+  node: Node,
+  figure: Figure,
+  report: Report,
+  room: Room,
+  pattern: Pattern,
+) -> [Int] {
+  require node.stands_for(figure),
+    is_trimmed(pattern, figure, report, room),
+    not withholds_sensitive(node, pattern)
+  claim is_sensitive_at(node, result) and not is_withheld_at(pattern, result)
+
+  for at, part in node.parts {
+    invariant every i in 0..at { withholds_sensitive(node.parts[i], pattern.parts[i].value) }
+
+    if not withholds_sensitive(part, pattern.parts[at].value) {
+      return [at] + path_to_shown(
+        part,
+        figure.parts[at],
+        report.parts[at],
+        room_of_part(figure, report, room, at),
+        pattern.parts[at].value,
+      )
+    }
+  }
+
+  []
+}
+
+proof fn trimmed_is_sound(
+  node: Node,
+  figure: Figure,
+  report: Report,
+  room: Room,
+  pattern: Pattern,
+) {
+  require node.stands_for(figure), obeys(node, report)
+  require is_trimmed(pattern, figure, report, room), withholds_sensitive(node, pattern)
+  claim search.is_sound(node, pattern)
+  claim if falls(figure, report, room) { search.can_give(node, pattern) }
+
+  prove every at in 0..node.parts.size {
+    search.is_sound(node.parts[at], pattern.parts[at].value)
+      and pattern.parts[at].is_blank
+        == (rises(report.parts[at], room_of_part(figure, report, room, at))
+          or falls(figure.parts[at], report.parts[at], room_of_part(figure, report, room, at)))
+      and if falls(figure.parts[at], report.parts[at], room_of_part(figure, report, room, at)) {
+        search.can_give(node.parts[at], pattern.parts[at].value)
+      }
+  } by {
+    trimmed_is_sound(
+      node.parts[at],
+      figure.parts[at],
+      report.parts[at],
+      room_of_part(figure, report, room, at),
+      pattern.parts[at].value,
+    )
+  }
+}
+
+// The pattern's blanks are among the report's, so they weigh no more.
+proof fn trimmed_is_lighter(
+  node: Node,
+  figure: Figure,
+  report: Report,
+  room: Room,
+  pattern: Pattern,
+) {
+  require node.stands_for(figure), is_trimmed(pattern, figure, report, room)
+  claim search.weight(node, pattern) <= losses.weight_of(safety.loss(node, report))
+
+  prove every at in 0..node.parts.size {
+    search.weight(node.parts[at], pattern.parts[at].value)
+      <= losses.weight_of(safety.loss(node.parts[at], report.parts[at]))
+  } by {
+    trimmed_is_lighter(
+      node.parts[at],
+      figure.parts[at],
+      report.parts[at],
+      room_of_part(figure, report, room, at),
+      pattern.parts[at].value,
+    )
+  }
+
+  losses.parts_weigh_alike(node, pattern, report, node.parts.size)
+}
+
+// Returns a sound pattern that has none but the report's blanks.
+pub spec fn pattern_within(node: Node, figure: Figure, report: Report) -> Pattern {
+  require figure.is_consistent(),
+    node.stands_for(figure),
+    safety.is_acceptable(figure, node, report)
+  claim search.is_sound(node, result)
+  claim search.weight(node, result) <= losses.weight_of(safety.loss(node, report))
+
+  room = Room { may_rise: true, may_fall: true }
+  pattern = trimmed(figure, report, room)
+  prove withholds_sensitive(node, pattern) by {
+    if not withholds_sensitive(node, pattern) {
+      path = path_to_shown(node, figure, report, room, pattern)
+      prove safety.is_uncertain(figure, report, safety.Path { steps: path }.steps)
+      prove every table: Table {
+        not (fits(table, report) and differs_at(table, figure, path))
+      } by {
+        doubt_is_kept(table, figure, report, room, pattern, path)
+      }
+    }
+  }
+
+  proof trimmed_is_sound(node, figure, report, room, pattern)
+  proof trimmed_is_lighter(node, figure, report, room, pattern)
+  pattern
+}
