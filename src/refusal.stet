@@ -25,6 +25,9 @@ Impossible is Shown {
 }
 
 pub fn explain(root: Node) -> Impossible {
+  claim never panics except ["deep recursion"]
+  claim terminates
+
   var found = Impossible { must_show: [], exposed: [] }
   found.add_shown_outright(root)
   for region in regions.regions_of(root, node => node.cost != :must_show) {
@@ -45,6 +48,8 @@ fn Impossible.add_shown_outright(edit self, node: Node) {
 
 // For each figure that leaks, this blames a set that gives it away and has nothing to spare.
 fn Impossible.add_leaks(edit self, region: Region) {
+  proved require region.has_spans_in_range()
+
   has_members = region.groups.any(group => group.count > 0)
   var is_blamed = List.filled(region.floor.size, false)
   var leaks_by_subtraction = false, leaks_by_emptiness = false

@@ -25,26 +25,36 @@ pub fn Span.size(self) -> Int { @end - @start }
 pub fn Span.has(self, at: Int) -> Bool { @start <= at < @end }
 
 pub fn regions_of(root: Node, is_blank: fn(Node) -> Bool) -> List<Region> {
+  claim every region in result { region.has_spans_in_range() }
+
   var outermost = Region { ceiling: none }
   outermost.gather(root, is_blank)
 
-  var regions = List<Region>(), pending: List<Region> = [outermost]
-  while pending.pop() is some(region) {
-    for ceiling in region.floor {
-      if ceiling.parts.is_empty() { continue }
-      var inner = Region { ceiling }
-      for part in ceiling.parts { inner.gather(part, is_blank) }
-      pending.push(inner)
-    }
+  var regions = List<Region>()
+  if not outermost.blanks.is_empty() { regions.push(outermost) }
+  add_inner_regions(edit regions, root, is_blank)
+  regions
+}
 
-    if not region.blanks.is_empty() { regions.push(region) }
+// Adds the region of each shown total that's at or under this node, and has a blank part.
+fn add_inner_regions(edit regions: List<Region>, node: Node, is_blank: fn(Node) -> Bool) {
+  from node
+  proved require every region in regions { region.has_spans_in_range() }
+  claim every region in regions { region.has_spans_in_range() }
+
+  if not is_blank(node) and node.parts.any(part => is_blank(part)) {
+    var inner = Region { ceiling: node }
+    for part in node.parts { inner.gather(part, is_blank) }
+    regions.push(inner)
   }
 
-  regions
+  for part in node.parts { add_inner_regions(edit regions, part, is_blank) }
 }
 
 fn Region.gather(edit self, node: Node, is_blank: fn(Node) -> Bool) {
   from node
+  proved require @has_spans_in_range()
+  claim @has_spans_in_range() and @blanks.size >= old @blanks.size
 
   if not is_blank(node) { return @floor.push(node) }
 
@@ -60,4 +70,8 @@ fn Region.gather(edit self, node: Node, is_blank: fn(Node) -> Bool) {
 
   @blanks[at].groups.end = @groups.size
   @blanks[at].floor.end = @floor.size
+}
+
+pub spec fn Region.has_spans_in_range(self) -> Bool {
+  every blank in @blanks { blank.floor.end <= @floor.size }
 }
