@@ -90,6 +90,7 @@ pub fn protect(
   }
 
   pattern = search.cheapest_pattern(judged) else fail refusal.explain(judged)
+  proof soundness.pattern_has_shape(root, judged, pattern)
   report = reports.publish(root, pattern)
 
   proof soundness.report_is_routed(root, judged, pattern, report)

@@ -35,6 +35,8 @@ pub fn judge(
   claim if succeeds { result.records(figure, is_sensitive, cost) }
   claim if succeeds { figure.rows() <= Size.largest() + 1 }
   claim fails == not figure.is_consistent()
+  claim never panics except ["deep recursion", "deep values", places.too_many_figures]
+  claim terminates
 
   var last_row: Size = 0
   judge_at(figure, places.top(figure.name), edit last_row, is_sensitive, cost)
@@ -47,7 +49,7 @@ fn judge_at(
   is_sensitive: fn(Figure, Place) -> Bool,
   cost: fn(Figure, Place) -> Cost,
 ) -> Node fails BadFigure {
-  proved require last_row == place.row
+  proved require place.depth <= place.row == last_row
   claim if succeeds { result.stands_for(figure) and identical(result.place, place) }
   claim if succeeds {
     result.places_parts_of(figure) and last_row == place.row + figure.rows() - 1
@@ -70,7 +72,7 @@ fn judge_at(
 
     invariant every i in 0..at { parts[i].records(figure.parts[i], is_sensitive, cost) }
 
-    last_row += 1
+    last_row = Size.of(last_row + 1) else places.too_many_figures()
     parts.push(judge_at(part, place.part(part.name, last_row), edit last_row, is_sensitive, cost))
   }
 

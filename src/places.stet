@@ -22,6 +22,7 @@ internal fn top(name: Str) -> Place {
 }
 
 internal fn Place.part(self, name: Str, row: Size) -> Place {
+  proved require @depth < row
   claim result.row == row and result.depth == @depth + 1 and result.lineage() == @lineage() + [name]
 
   Place { row, depth: @depth + 1, path: Frozen.of(Path { name, above: @path }) }
@@ -30,6 +31,8 @@ internal fn Place.part(self, name: Str, row: Size) -> Place {
 // Returns the names that lead from the grand total down to the figure, including both.
 pub fn Place.names(self) -> List<Text> {
   claim result == @lineage()
+  claim never panics
+  claim terminates
 
   var names = List<Text>(), next: Frozen<Path>? = @path
   while next is some(path) {
@@ -49,3 +52,6 @@ pub spec fn Place.lineage(self) -> [Text] { @path.value.lineage() }
 spec fn Path.lineage(self) -> [Text] {
   if @above is some(above) { above.value.lineage() + [@name] } else { [@name] }
 }
+
+// No machine can hold a tree with so many figures that counting them overflows.
+internal fn too_many_figures() -> never { panic("a tree has more than 2^56 figures") }

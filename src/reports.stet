@@ -10,7 +10,10 @@ pub data Report { name: Text, count: Int?, parts: List<Report> = [] }
 Report is Json { writes_null = true }
 
 pub fn publish(figure: Figure, pattern: Pattern) -> Report {
+  proved require has_shape(pattern, figure)
   claim follows(result, figure, pattern)
+  claim never panics except ["deep recursion"]
+  claim terminates
 
   var parts = List<Report>()
   for at, part in figure.parts { parts.push(publish(part, pattern.parts[at].value)) }
@@ -38,4 +41,9 @@ pub spec fn follows(report: Report, figure: Figure, pattern: Pattern) -> Bool {
     and report.parts.size == figure.parts.size
     and pattern.parts.size >= figure.parts.size
     and every at, part in figure.parts { follows(report.parts[at], part, pattern.parts[at].value) }
+}
+
+pub spec fn has_shape(pattern: Pattern, figure: Figure) -> Bool {
+  pattern.parts.size == figure.parts.size
+    and every at, part in figure.parts { has_shape(pattern.parts[at].value, part) }
 }

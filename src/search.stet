@@ -16,6 +16,7 @@
 part search_prices
 
 import ./nodes { Node }
+import ./places
 
 // Among patterns of equal cost, the one with fewer blanks wins, so that no blank is needless even
 // if it's free. No tree is large enough for its costs to overflow an i128.
@@ -24,7 +25,8 @@ data Price { cost: i128, blanks: Int }
 Price is Ordered
 
 fn Price.plus(self, other: Price) -> Price {
-  Price { cost: @cost + other.cost, blanks: @blanks + other.blanks }
+  blanks = @blanks.checked_add(other.blanks) else places.too_many_figures()
+  Price { cost: @cost + other.cost, blanks }
 }
 
 fn Price.minus(self, other: Price) -> Price {
@@ -33,6 +35,7 @@ fn Price.minus(self, other: Price) -> Price {
 
 // Says which figures of a tree are blank. Rival patterns share the parts on which they agree.
 pub type Pattern { pub readonly is_blank: Bool, pub readonly parts: List<Draft>, price: Price }
+  claim @price.is_in_range()
 
 type Draft = Frozen<Pattern>
 
@@ -58,6 +61,8 @@ pub fn cheapest_pattern(root: Node) -> Pattern? {
   claim if result is some(pattern) { is_sound(root, pattern) }
   claim if root.can_all_be_withheld() { result is not none }
   claim if result is some(pattern) { is_priced(root, pattern) }
+  claim never panics except ["deep recursion", places.too_many_figures]
+  claim terminates
 
   // It finds a pattern whenever there's a sound one, and no sound one is better.
   claim every rival: Pattern {
@@ -144,6 +149,20 @@ fn with_exchange(parts: [Options]) -> Draft? {
 }
 
 fn with_partner(parts: [Options], first: Pick, role: Role) -> Draft? {
+  proved require first.at < parts.size
+  claim beats_every_partner(result, parts, first, role)
+  claim if result is some(draft) {
+    not draft.is_blank and adds_up(draft.value, 0) and any at in 0..parts.size {
+      at != first.at
+        and parts[at].playing(role) is some(second)
+        and draft.parts
+          == parts
+            .map(part => part.cheapest)
+            .with_item_at(first.at, first.draft)
+            .with_item_at(at, second)
+    }
+  }
+
   second = try best_pick(parts, role, except: first.at)
   var drafts = cheapest_with(parts, first)
   drafts[second.at] = second.draft
@@ -232,6 +251,7 @@ fn shown_over(take parts: List<Draft>) -> Draft {
 }
 
 fn price_of(drafts: [Draft]) -> Price {
+  claim result.is_in_range()
   claim result.weight() == drafts.sum(draft => draft.price.weight())
 
   var price = Price { cost: 0, blanks: 0 }

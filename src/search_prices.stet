@@ -8,6 +8,9 @@ pub spec fn weight_of(points: Int, blanks: Int) -> Int { points * (1 << 65) + bl
 
 spec fn Price.weight(self) -> Int { weight_of(@cost, @blanks) }
 
+// No blank costs more than the largest Int, so adding or subtracting two costs can't overflow.
+spec fn Price.is_in_range(self) -> Bool { 0 <= @cost <= @blanks * Int.max_value() }
+
 pub spec fn weight_of_blank(node: Node) -> Int {
   if node.cost is :points(points) { weight_of(points, 1) } else { weight_of(0, 1) }
 }
@@ -92,6 +95,17 @@ spec fn beats_every_exchange(draft: Draft?, parts: [Options]) -> Bool {
       if i != j and giver.giving is not none and taker.blank is not none {
         is_within(draft, least_weight(parts) + giver.extra_for(:giving) + taker.extra_for(:blank))
       }
+    }
+  }
+}
+
+spec fn beats_every_partner(draft: Draft?, parts: [Options], first: Pick, role: Role) -> Bool {
+  require first.at < parts.size
+
+  extra = first.draft.price.weight() - parts[first.at].cheapest.price.weight()
+  every at, part in parts {
+    if at != first.at and part.playing(role) is not none {
+      is_within(draft, least_weight(parts) + extra + part.extra_for(role))
     }
   }
 }

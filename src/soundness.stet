@@ -49,3 +49,12 @@ proof fn sensitive_is_blank(node: Node, report: Report, path: [Int]) {
     sensitive_is_blank(node.parts[path[0]], report.parts[path[0]], path[1..])
   }
 }
+
+pub proof fn pattern_has_shape(figure: Figure, node: Node, pattern: Pattern) {
+  require node.stands_for(figure), search.is_sound(node, pattern)
+  claim reports.has_shape(pattern, figure)
+
+  prove every at, part in figure.parts { reports.has_shape(pattern.parts[at].value, part) } by {
+    pattern_has_shape(part, node.parts[at], pattern.parts[at].value)
+  }
+}
