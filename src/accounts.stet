@@ -1,5 +1,8 @@
 // The private account of why each blank is there.
 
+part accounts_proofs
+
+import ./minimality
 import ./nodes { Node }
 import ./places { Place }
 import ./regions { Member, Region }
@@ -42,13 +45,14 @@ fn describe(reason: Reason) -> Text {
 
 // The pattern has to be the search's own, which has no needless blank.
 pub fn account_for(root: Node, pattern: Pattern) -> Account {
+  proved require minimality.is_best(root, pattern)
   claim result.total_cost == pattern.cost()
 
-  is_blank = pattern.blanks_by_row()
+  rows = pattern.blanks_by_row()
+  proof minimality.marked_is_minimal(root, pattern, rows)
+
   var blanks = List<Blank>()
-  for region in regions.regions_of(root, node => is_blank[node.place.row]) {
-    blanks += explain(region)
-  }
+  for region in regions.regions_of(root, :by_row(rows)) { blanks += explain(region) }
 
   blanks.sort_by(blank => blank.place.row)
   Account { blanks, total_cost: pattern.cost() }
@@ -58,26 +62,40 @@ pub fn account_for(root: Node, pattern: Pattern) -> Account {
 // outside, which is numbered after the groups. Each blank splits those ends into the ones under it
 // and the rest, and the routes through it are those that have an end on each side.
 fn explain(region: Region) -> List<Blank> {
+  proved require region.is_explainable()
+
   giver = giver_in(region)
   sensitive = region.blanks.filter(blank => blank.node.is_sensitive)
   by_split = Map.of(sensitive, blank => (split_by(region, blank), blank.node.place))
 
-  region.blanks.map(blank => {
+  var blanks = List<Blank>(), next = 0
+  for at, blank in region.blanks {
+    invariant next == region.blanks[..at].count(each => each.node.is_sensitive)
+
+    proof has_two_sides(region, at, giver)
     reason: Reason = if blank.node.is_sensitive {
+      next += 1
       :sensitive(move_through(region, blank, giver))
     } else if by_split.get(split_by(region, blank)) is some(place) {
       // The two figures are on just the same routes, so each gives the other away.
       :covers(place)
     } else {
-      :covers(cut_off_by(blank, giver, sensitive))
+      proof has_secret_to_cut_off(region, at, giver)
+      :covers(cut_off_by(blank, giver, sensitive, next))
     }
 
-    Blank { place: blank.node.place, count: blank.node.count, reason }
-  })
+    blanks.push(Blank { place: blank.node.place, count: blank.node.count, reason })
+  }
+
+  blanks
 }
 
 // Returns an end that has a member to give.
 fn giver_in(region: Region) -> Int {
+  proved require region.is_explainable()
+  claim never panics
+  claim can_give(region, result)
+
   if region.ceiling is none { return region.groups.size }
   region.groups.find_where(group => group.count > 0) else panic("a safe region has a member")
 }
@@ -91,6 +109,10 @@ fn split_by(region: Region, blank: Member) -> (Int, Int) {
 }
 
 fn move_through(region: Region, blank: Member, giver: Int) -> Move {
+  proved require blank.groups.start < blank.groups.end <= region.groups.size
+  proved require not blank.groups.has(giver) or blank.groups.size() < region.groups.size
+  claim never panics
+
   under = blank.groups
   taker = if not under.has(giver) { under.start } else if under.start > 0 { 0 } else { under.end }
   Move { from: region.groups.get(giver)?.place, to: region.groups[taker].place }
@@ -98,8 +120,10 @@ fn move_through(region: Region, blank: Member, giver: Int) -> Move {
 
 // A blank that's needed, but shares its split with no sensitive figure, must be the only way from
 // the region's members to a side whose groups are all empty. This finds a sensitive figure there.
-fn cut_off_by(blank: Member, giver: Int, sensitive: [Member]) -> Place {
-  next = sensitive.partition_point(other => other.node.place.row < blank.node.place.row)
+// `next` is the number of sensitive figures that come before the blank.
+fn cut_off_by(blank: Member, giver: Int, sensitive: [Member], next: Int) -> Place {
+  proved require sensitive.size > 0, 0 <= next, blank.groups.has(giver) or next < sensitive.size
+  claim never panics
 
   // Those under the blank start at `next`. If none comes before it, the last is beyond them.
   at = if not blank.groups.has(giver) { next } else if next > 0 { 0 } else { sensitive.size - 1 }

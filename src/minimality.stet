@@ -1,12 +1,95 @@
 // Proves that the best pattern has no blank to spare, by making a lighter one from any that has.
 // None of this is ever run.
 
+import ./figures { Figure }
 import ./nodes { Node }
 import ./search { Pattern, can_give, is_sound, rival_of, weight, weight_of_parts }
-import ./sketches { Sketch }
+import ./sketches { Sketch, sketch_of }
+
+// The nodes are those of a sound tree, and the pattern is the best for them.
+pub spec fn is_best(root: Node, pattern: Pattern) -> Bool {
+  (any figure: Figure {
+    figure.is_consistent() and root.stands_for(figure) and root.is_top_of(figure)
+  })
+    and is_sound(root, pattern)
+    and every rival: Pattern {
+      if is_sound(root, rival) { weight(root, pattern) <= weight(root, rival) }
+    }
+}
+
+spec fn marked(node: Node, rows: [Bool]) -> Sketch { sketch_of(node, :by_row(rows)) }
+
+pub proof fn marked_is_minimal(root: Node, pattern: Pattern, rows: [Bool]) {
+  require is_best(root, pattern), rows == pattern.marks(pattern.parts.size)
+  claim sketch_of(root, :by_row(rows)).is_minimal()
+
+  prove every figure: Figure {
+    if figure.is_consistent() and root.stands_for(figure) and root.is_top_of(figure) {
+      depicts(marked(root, rows), root, pattern)
+    }
+  } by {
+    marks_are_found(figure, root, pattern, rows)
+  }
+
+  best_is_minimal(marked(root, rows), root, pattern)
+}
+
+// The marks, from this row on, are those of the figure and its first `count` parts.
+spec fn has_marks(rows: [Bool], row: Int, pattern: Pattern, count: Int) -> Bool {
+  0 <= count <= pattern.parts.size
+    and 0 <= row <= rows.size - pattern.marks(count).size
+    and rows[row..row + pattern.marks(count).size] == pattern.marks(count)
+}
+
+proof fn a_mark_for_each_row(figure: Figure, node: Node, pattern: Pattern, count: Int) {
+  require node.stands_for(figure), is_sound(node, pattern), 0 <= count <= node.parts.size
+  claim pattern.marks(count).size == figure.offset_of(count)
+
+  if count > 0 {
+    last = count - 1
+    a_mark_for_each_row(figure, node, pattern, last)
+    a_mark_for_each_row(
+      figure.parts[last],
+      node.parts[last],
+      pattern.parts[last].value,
+      node.parts[last].parts.size,
+    )
+  }
+}
+
+proof fn parts_have_marks(rows: [Bool], row: Int, pattern: Pattern, count: Int) {
+  require has_marks(rows, row, pattern, count)
+  claim rows.get(row) == pattern.is_blank
+  claim every at in 0..count {
+    has_marks(
+      rows,
+      row + pattern.marks(at).size,
+      pattern.parts[at].value,
+      pattern.parts[at].parts.size,
+    )
+  }
+
+  if count > 0 { parts_have_marks(rows, row, pattern, count - 1) }
+}
+
+// Looking a figure up by its row says whether the pattern has it blank.
+proof fn marks_are_found(figure: Figure, node: Node, pattern: Pattern, rows: [Bool]) {
+  require figure.is_consistent(), node.stands_for(figure), node.places_parts_of(figure)
+  require is_sound(node, pattern), has_marks(rows, node.place.row, pattern, pattern.parts.size)
+  claim depicts(marked(node, rows), node, pattern)
+
+  parts_have_marks(rows, node.place.row, pattern, pattern.parts.size)
+  prove every part in figure.parts { 0 <= part.count <= figure.count }
+  prove every at, part in node.parts {
+    depicts(marked(part, rows), part, pattern.parts[at].value)
+  } by {
+    a_mark_for_each_row(figure, node, pattern, at)
+    marks_are_found(figure.parts[at], part, pattern.parts[at].value, rows)
+  }
+}
 
 // The sketch has the node's figures and the pattern's blanks, and no part exceeds its total.
-pub spec fn depicts(sketch: Sketch, node: Node, pattern: Pattern) -> Bool {
+spec fn depicts(sketch: Sketch, node: Node, pattern: Pattern) -> Bool {
   sketch.is_blank == pattern.is_blank
     and sketch.is_sensitive == node.is_sensitive
     and sketch.count == node.count >= 0
@@ -16,7 +99,7 @@ pub spec fn depicts(sketch: Sketch, node: Node, pattern: Pattern) -> Bool {
     }
 }
 
-pub proof fn best_is_minimal(sketch: Sketch, node: Node, pattern: Pattern) {
+proof fn best_is_minimal(sketch: Sketch, node: Node, pattern: Pattern) {
   require depicts(sketch, node, pattern), is_sound(node, pattern)
   require every rival: Pattern {
     if is_sound(node, rival) { weight(node, pattern) <= weight(node, rival) }

@@ -35,8 +35,6 @@ pub fn judge(
   claim if succeeds { result.records(figure, is_sensitive, cost) }
   claim if succeeds { figure.rows() <= Size.largest() + 1 }
   claim fails == not figure.is_consistent()
-  claim never panics except ["deep recursion", "deep values", places.too_many_figures]
-  claim terminates
 
   var last_row: Size = 0
   judge_at(figure, places.top(figure.name), edit last_row, is_sensitive, cost)

@@ -30,9 +30,7 @@ pub fn explain(root: Node) -> Impossible {
 
   var found = Impossible { must_show: [], exposed: [] }
   found.add_shown_outright(root)
-  for region in regions.regions_of(root, node => node.cost != :must_show) {
-    found.add_leaks(region)
-  }
+  for region in regions.regions_of(root, :wherever_allowed) { found.add_leaks(region) }
 
   Impossible { must_show: in_row_order(found.must_show), exposed: in_row_order(found.exposed) }
 }

@@ -42,9 +42,25 @@ type Draft = Frozen<Pattern>
 pub fn Pattern.cost(self) -> i128 { @price.cost }
 
 pub fn Pattern.blanks_by_row(self) -> List<Bool> {
+  claim result == @marks(@parts.size)
+
   var rows: List<Bool> = [@is_blank]
-  for part in @parts { rows += part.value.blanks_by_row() }
+  for at, part in @parts {
+    invariant rows == @marks(at)
+
+    rows += part.value.blanks_by_row()
+  }
+
   rows
+}
+
+// Whether each row is blank, for this figure and its first `count` parts.
+pub spec fn Pattern.marks(self, count: Int) -> [Bool] {
+  require 0 <= count <= @parts.size
+
+  if count == 0 { return [@is_blank] }
+  last = @parts[count - 1].value
+  @marks(count - 1) + last.marks(last.parts.size)
 }
 
 // The best pattern of each kind for one figure and all that's under it. In `giving`, the figure is

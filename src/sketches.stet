@@ -2,16 +2,19 @@
 // ever run.
 
 import ./nodes { Node }
+import ./regions { Choice }
 
 // A tree along with its blanks.
 pub spec data Sketch { is_blank: Bool, is_sensitive: Bool, count: Int, parts: List<Sketch> }
 
-pub spec fn sketch_of(node: Node, is_blank: fn(Node) -> Bool) -> Sketch {
+pub spec fn sketch_of(node: Node, choice: Choice) -> Sketch {
+  claim result.parts.size == node.parts.size
+
   Sketch {
-    is_blank: is_blank(node),
+    is_blank: choice.is_blank(node),
     is_sensitive: node.is_sensitive,
     count: node.count,
-    parts: node.parts.map(part => sketch_of(part, is_blank)),
+    parts: node.parts.map(part => sketch_of(part, choice)),
   }
 }
 
