@@ -3,14 +3,14 @@
 
 pub module
 
-import ./src/accounts
+import ./accounts
 import ./src/completeness
 import ./src/figures
 import ./src/losses
 import ./src/nodes
 import ./src/places
 import ./src/refusal
-import ./src/reports
+import ./reports
 import ./src/routes
 import ./src/safety
 import ./src/search

@@ -5,7 +5,7 @@
 import ./figures { Figure }
 import ./losses
 import ./nodes { Node }
-import ./reports { Report }
+import ../reports { Report }
 import ./routes { can_give }
 import ./safety { Table, differs_at, fits, is_faithful, is_sensitive_at, obeys }
 import ./search { Pattern }

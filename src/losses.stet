@@ -2,7 +2,7 @@
 
 import ./figures { Figure }
 import ./nodes { Node }
-import ./reports { Report }
+import ../reports { Report }
 import ./safety { Loss, loss, loss_in_parts }
 import ./search { Pattern, weight, weight_of_parts }
 

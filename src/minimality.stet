@@ -17,21 +17,21 @@ pub spec fn is_best(root: Node, pattern: Pattern) -> Bool {
     }
 }
 
-spec fn marked(node: Node, rows: [Bool]) -> Sketch { sketch_of(node, :by_row(rows)) }
-
 pub proof fn marked_is_minimal(root: Node, pattern: Pattern, rows: [Bool]) {
-  require is_best(root, pattern), rows == pattern.marks(pattern.parts.size)
+  require rows.size <= Size.max_items(),
+    is_best(root, pattern),
+    rows == pattern.marks(pattern.parts.size)
   claim sketch_of(root, :by_row(rows)).is_minimal()
 
   prove every figure: Figure {
     if figure.is_consistent() and root.stands_for(figure) and root.is_top_of(figure) {
-      depicts(marked(root, rows), root, pattern)
+      depicts(sketch_of(root, :by_row(rows)), root, pattern)
     }
   } by {
     marks_are_found(figure, root, pattern, rows)
   }
 
-  best_is_minimal(marked(root, rows), root, pattern)
+  best_is_minimal(sketch_of(root, :by_row(rows)), root, pattern)
 }
 
 // The marks, from this row on, are those of the figure and its first `count` parts.
@@ -74,14 +74,15 @@ proof fn parts_have_marks(rows: [Bool], row: Int, pattern: Pattern, count: Int) 
 
 // Looking a figure up by its row says whether the pattern has it blank.
 proof fn marks_are_found(figure: Figure, node: Node, pattern: Pattern, rows: [Bool]) {
+  require rows.size <= Size.max_items()
   require figure.is_consistent(), node.stands_for(figure), node.places_parts_of(figure)
   require is_sound(node, pattern), has_marks(rows, node.place.row, pattern, pattern.parts.size)
-  claim depicts(marked(node, rows), node, pattern)
+  claim depicts(sketch_of(node, :by_row(rows)), node, pattern)
 
   parts_have_marks(rows, node.place.row, pattern, pattern.parts.size)
   prove every part in figure.parts { 0 <= part.count <= figure.count }
   prove every at, part in node.parts {
-    depicts(marked(part, rows), part, pattern.parts[at].value)
+    depicts(sketch_of(part, :by_row(rows)), part, pattern.parts[at].value)
   } by {
     a_mark_for_each_row(figure, node, pattern, at)
     marks_are_found(figure.parts[at], part, pattern.parts[at].value, rows)

@@ -2,7 +2,7 @@
 // The proof builds the other table, by moving one member along a route. None of this is ever run.
 
 import ./figures { Figure }
-import ./reports { Report }
+import ../reports { Report }
 import ./safety { Table, differs_at, fits, is_blank_at, is_uncertain }
 
 // The figures are sound, the report shows only true ones, and every blank is on a route.

@@ -2,7 +2,7 @@
 
 import ./figures { Figure }
 import ./nodes { Node }
-import ./reports { Report }
+import ../reports { Report }
 
 // Values that a reader might suppose a tree to have. They can be larger than any Int.
 pub spec data Table { count: Int, parts: List<Table> }

@@ -2,7 +2,7 @@
 
 import ./figures { Figure }
 import ./nodes { Node }
-import ./reports { Report }
+import ../reports { Report }
 import ./routes
 import ./safety
 import ./search { Pattern }

@@ -1,12 +1,12 @@
 // The private account of why each blank is there.
 
-part accounts_proofs
+part src/accounts_proofs
 
-import ./minimality
-import ./nodes { Node }
-import ./places { Place }
-import ./regions { Member, Region }
-import ./search { Pattern }
+import ./src/minimality
+import ./src/nodes { Node }
+import ./src/places { Place }
+import ./src/regions { Member, Region }
+import ./src/search { Pattern }
 
 // This holds the withheld counts. So that it isn't published by accident, it has no format and
 // can't be interpolated.
@@ -43,8 +43,9 @@ fn describe(reason: Reason) -> Text {
   }
 }
 
-// The pattern has to be the search's own, which has no needless blank.
-pub fn account_for(root: Node, pattern: Pattern) -> Account {
+// The pattern has to be the search's own, which has no needless blank. This isn't `pub`, or every
+// importer's release would have to prove that again, and so this file is beside smallcounts.stet.
+internal fn account_for(root: Node, pattern: Pattern) -> Account {
   proved require minimality.is_best(root, pattern)
   claim result.total_cost == pattern.cost()
 

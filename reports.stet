@@ -1,15 +1,17 @@
 // The tree that can be published.
 
 import json { Json }
-import ./figures { Figure }
-import ./search { Pattern }
+import ./src/figures { Figure }
+import ./src/search { Pattern }
 
 // Has the names and the shape of the user's tree. A count is none if it's withheld, for any reason.
 pub data Report { name: Text, count: Int?, parts: List<Report> = [] }
 
 Report is Json { writes_null = true }
 
-pub fn publish(figure: Figure, pattern: Pattern) -> Report {
+// This isn't `pub`, or every importer's release would have to prove its `proved require` again. So
+// this file is beside smallcounts.stet.
+internal fn publish(figure: Figure, pattern: Pattern) -> Report {
   proved require has_shape(pattern, figure)
   claim follows(result, figure, pattern)
   claim never panics except ["deep recursion"]

@@ -1,5 +1,5 @@
-import ./figures { Figure }
-import ./samples { group, judged, total }
+import ./src/figures { Figure }
+import ./src/samples { group, judged, total }
 
 fn account_of(root: Figure) -> Account {
   node = judged(root)
