@@ -1,7 +1,9 @@
 // This file is only here for its proofs. It has no "pub module" line, so the package's users can't
 // import it.
 
-import ./smallcounts { Cost, Figure, Outcome, Place }
+import ./smallcounts { Cost, Figure, Outcome, Place, Report }
+import ./src/safety
+import ./src/soundness
 
 // What the rules say of one figure at one place.
 pub data Ruling { figure: Figure, place: Place, is_sensitive: Bool, cost: Cost }
@@ -18,4 +20,26 @@ pub fn protect_by_lookup(root: Figure, rulings: [Ruling]) -> Outcome {
 
 fn ruling_on(rulings: [Ruling], figure: Figure, place: Place) -> read Ruling? {
   rulings.first_where(ruling => ruling.figure == figure and ruling.place == place)
+}
+
+// A report holds nothing but names, shown counts and where the blanks are. So if two calls agree on
+// those, their reports are the same, whatever the blanks hold and whichever of them are sensitive.
+// - It doesn't say that where the blanks are tells a reader nothing.
+pub fn protect_both(
+  first: Figure,
+  first_rulings: [Ruling],
+  second: Figure,
+  second_rulings: [Ruling],
+) -> (Report, Report) {
+  claim if succeeds and safety.differ_only_in_blanks(first, result.0, second, result.1) {
+    identical(result.0, result.1)
+  }
+
+  one = protect_by_lookup(first, first_rulings).report
+  other = protect_by_lookup(second, second_rulings).report
+  proof if safety.differ_only_in_blanks(first, one, second, other) {
+    soundness.blanks_look_alike(first, one, second, other)
+  }
+
+  (one, other)
 }

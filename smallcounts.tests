@@ -102,3 +102,19 @@ test "figures can be read from JSON, and a blank is written as null" {
     == `{"name":"All","count":41,"parts":[{"name":"A","count":null,"parts":[]},`
       + `{"name":"B","count":null,"parts":[]},{"name":"C","count":30,"parts":[]}]}`
 }
+
+// The two small groups add up to 5, and are the cheapest to withhold.
+fn published(small: Int, sensitive: Str) -> (Text, Text) {
+  groups = [Figure.group("A", small), Figure.group("B", 5 - small), Figure.group("C", 30)]
+  report = protect(
+    Figure.total("All", groups),
+    (figure, _) => sensitive.contains(figure.name),
+    by_count,
+  ).report
+  ("{report}", json.encode_deep(report))
+}
+
+test "neither text nor JSON says which blanks are sensitive, or what they hold" {
+  expect published(small: each(0..=5), sensitive: each("A", "B", "A B"))
+    == published(small: 2, sensitive: "A")
+}

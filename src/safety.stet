@@ -89,3 +89,23 @@ pub spec fn loss_in_parts(node: Node, report: Report, count: Int) -> Loss {
 pub spec fn Loss.is_at_most(self, other: Loss) -> Bool {
   @points < other.points or (@points == other.points and @blanks <= other.blanks)
 }
+
+// Two trees have the same names and shape, their reports have blanks in the same places, and the
+// trees have the same counts everywhere else.
+pub spec fn differ_only_in_blanks(
+  first: Figure,
+  one: Report,
+  second: Figure,
+  other: Report,
+) -> Bool {
+  size = first.parts.size
+  first.name == second.name
+    and (one.count is none) == (other.count is none)
+    and (one.count is none or first.count == second.count)
+    and second.parts.size == size
+    and one.parts.size == size
+    and other.parts.size == size
+    and every at in 0..size {
+      differ_only_in_blanks(first.parts[at], one.parts[at], second.parts[at], other.parts[at])
+    }
+}

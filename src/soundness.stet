@@ -58,3 +58,13 @@ pub proof fn pattern_has_shape(figure: Figure, node: Node, pattern: Pattern) {
     pattern_has_shape(part, node.parts[at], pattern.parts[at].value)
   }
 }
+
+pub proof fn blanks_look_alike(first: Figure, one: Report, second: Figure, other: Report) {
+  require safety.is_faithful(first, one), safety.is_faithful(second, other)
+  require safety.differ_only_in_blanks(first, one, second, other)
+  claim identical(one, other)
+
+  prove every at in 0..first.parts.size { identical(one.parts[at], other.parts[at]) } by {
+    blanks_look_alike(first.parts[at], one.parts[at], second.parts[at], other.parts[at])
+  }
+}

@@ -33,8 +33,31 @@ fn main() {
 END
 
 stet release
+grep -q "not proved here, because they all belong to packages" out/main.report
 [ "$(out/main)" = "All: 41
   A: *
   B: 9
   C: *
 asked 4 times" ]
+
+# The account holds the withheld counts, so a program that prints or encodes it mustn't compile.
+compiles() {
+  cat > src/main.stet <<END
+import json
+import local/smallcounts { Figure }
+
+fn main() {
+  outcome = smallcounts.protect(Figure.group("A", 2), (_, _) => true, (_, _) => :points(1))
+  Console.print(json.encode_deep(outcome.report))
+  Console.print($1)
+}
+END
+  stet check
+}
+
+compiles '"{outcome.report}"'
+compiles 'json.encode_deep(outcome.report)'
+for leak in '"{outcome}"' '"{outcome.account}"' \
+  'json.encode_deep(outcome)' 'json.encode_deep(outcome.account)'; do
+  if compiles "$leak"; then echo "$leak compiles"; exit 1; fi
+done
