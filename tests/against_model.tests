@@ -1,6 +1,7 @@
 import random
 import smallcounts { Account, Cost, Impossible, Move, Place }
 import ./model { Row, World }
+import ./reader { Sheet }
 
 fn check_against_model(world: World) {
   best_price = world.best_price()
@@ -100,4 +101,17 @@ test "every tree of up to four figures agrees with the model" {
   ]
 
   check_every_tree(shapes[each(0..shapes.size)])
+}
+
+test "the reader, which checks larger trees, works out just what the model does" (seed: u64) {
+  var rng = random.new(seed)
+  for _ in 0..10 {
+    world = model.random_world(edit rng)
+    sheet = Sheet.of(world.figure(0), _ => true, _ => :points(1))
+    sensitive = world.rows_where(row => row.is_sensitive)
+    for shown in 0..=world.everything() {
+      known = sheet.exposed_by(row => model.has(shown, row)).sum(row => model.bit(row))
+      expect (known & sensitive) == world.exposed_by(shown)
+    }
+  }
 }

@@ -140,7 +140,7 @@ pub fn World.best_price(self) -> (Int, Int)? {
 
 // The rest passes a world to the package, and reads its report back.
 
-fn World.figure(self, at: Int) -> Figure {
+pub fn World.figure(self, at: Int) -> Figure {
   parts = parts_of(@rows, at).map(part => @figure(part))
   Figure { name: "row {at}", count: @rows[at].count, parts }
 }

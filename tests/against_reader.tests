@@ -1,0 +1,19 @@
+import random
+import ./audit { Mix }
+
+test "on trees too large for the model, every reason and every blame is true" (seed: u64) {
+  var rng = random.new(seed), protected = 0, refused = 0
+  for _ in 0..100 {
+    mix = Mix {
+      sensitive: [3, 10, 40][rng.below(3)],
+      must_show: [0, 10, 30, 70][rng.below(4)],
+      empty: [0, 50, 90][rng.below(3)],
+    }
+
+    size = 1 + rng.below(120)
+    root = audit.random_tree(edit rng, size, mix)
+    if audit.check_random_tree(root, sample_size: size) { protected += 1 } else { refused += 1 }
+  }
+
+  expect protected > 0 and refused > 0
+}

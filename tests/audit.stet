@@ -1,0 +1,182 @@
+// Has the reader check an account or a refusal, and panics at anything that's untrue.
+
+import random
+import smallcounts { Cost, Figure, Impossible, Move, Outcome, Place, Report }
+import ./reader { Sheet }
+
+fn insist(is_true: Bool, complaint: Str) {
+  if not is_true { panic("{complaint}") }
+}
+
+fn rows_of(places: [Place]) -> List<Int> { places.map(place => Int(place.row)) }
+
+fn add_counts(report: Report, edit counts: List<Int?>) {
+  counts.push(report.count)
+  for part in report.parts { add_counts(part, edit counts) }
+}
+
+pub fn check_outcome(sheet: Sheet, outcome: Outcome) {
+  var counts = List<Int?>(), blank_rows = List<Int>()
+  add_counts(outcome.report, edit counts)
+  for row, count in counts {
+    if count is none { blank_rows.push(row) }
+  }
+
+  is_shown = counts.map(count => count is not none)
+  insist(sheet.exposed_by(row => is_shown[row]).is_empty(), "a sensitive figure is exposed")
+
+  blanks = outcome.account.blanks()
+  insist(blanks.map(blank => Int(blank.place.row)) == blank_rows, "the account lists other rows")
+  for blank in blanks {
+    row = blank.place.row
+    insist(blank.count == sheet.lines[row].count, "a blank has the wrong count")
+    insist(
+      (blank.reason is :sensitive(_)) == sheet.lines[row].is_sensitive,
+      "a reason is of the wrong kind",
+    )
+    match blank.reason {
+      :sensitive(move) => check_move(sheet, is_shown, row, move)
+      :covers(place) => {
+        top = sheet.total_above(row, above => is_shown[above]) else 0
+        exposed = sheet.exposed_by(other => other == row or is_shown[other], top)
+        insist(exposed.has(place.row), "a blank doesn't cover the figure that it names")
+      }
+    }
+  }
+}
+
+fn check_move(sheet: Sheet, is_shown: [Bool], row: Int, move: Move) {
+  insist(sheet.is_group(move.to.row), "a member joins a total")
+  if move.from is some(giver) {
+    insist(sheet.is_group(giver.row) and sheet.lines[giver.row].count > 0, "no member can leave")
+  }
+
+  insist(is_changed(sheet, move, row), "a move doesn't change its own figure")
+  for end in [move.to.row, move.from?.row else move.to.row] {
+    seen = sheet.total_above(end, above => is_shown[above] and is_changed(sheet, move, above))
+    insist(not is_shown[end] and seen is none, "a move changes a figure that's published")
+  }
+}
+
+fn is_changed(sheet: Sheet, move: Move, row: Int) -> Bool {
+  loses = move.from is some(giver) and sheet.is_within(giver.row, row)
+  loses != sheet.is_within(move.to.row, row)
+}
+
+// Showing that a figure plays a part can take several readings of the whole tree, so that's only
+// done for about `sample_size` of those that are blamed. The rest is checked in full.
+pub fn check_refusal(sheet: Sheet, refusal: Impossible, sample_size: Int) {
+  exposed = rows_of(refusal.exposed)
+  insist(not exposed.is_empty(), "a refusal has nothing exposed")
+  insist(exposed == sheet.exposed_by(row => must_show(sheet, row)), "other figures are exposed")
+
+  blamed = rows_of(refusal.must_show)
+  insist(every at in 1..blamed.size { blamed[at - 1] < blamed[at] }, "the blame is out of order")
+  insist(blamed.all(row => must_show(sheet, row)), "a figure that could be withheld is blamed")
+
+  var is_blamed = List.filled(sheet.lines.size, false)
+  for row in blamed { is_blamed[row] = true }
+  insist(exposed == sheet.exposed_by(row => is_blamed[row]), "those blamed don't give it all away")
+
+  ceilings = List.filled_by(
+    sheet.lines.size,
+    row => sheet.total_above(row, above => must_show(sheet, above)),
+  )
+  for some_blamed in blamed.chunks(blamed.size.ceil_div(sample_size)) {
+    row = some_blamed[0]
+    insist(
+      exposed.any(secret => helps_expose(sheet, is_blamed, ceilings, row, secret)),
+      "a figure is blamed, and plays no part",
+    )
+  }
+}
+
+fn must_show(sheet: Sheet, row: Int) -> Bool { sheet.lines[row].cost == :must_show }
+
+// Which of the blamed figures around a secret to try showing.
+type Attempt = those_under_it | those_beside_it | those_above_zero
+
+// Looks among the blamed figures nearest to the secret for some that give it away, and wouldn't
+// without this row. Each row's ceiling is the lowest total above it that must be shown.
+fn helps_expose(sheet: Sheet, is_blamed: [Bool], ceilings: [Int?], row: Int, secret: Int) -> Bool {
+  ceiling = ceilings[secret]
+  if row == secret { return true }
+  if row != ceiling and ceilings[row] != ceiling { return false }
+
+  Attempt.all.any(attempt => {
+    var shown = Set<Int>()
+    top = ceiling else 0
+    for other in top..sheet.lines[top].end {
+      is_tried = match attempt {
+        :those_under_it => sheet.is_within(other, secret)
+        :those_beside_it => not sheet.is_within(other, secret)
+        :those_above_zero => other == ceiling or sheet.lines[other].count > 0
+      }
+
+      if is_tried and is_blamed[other] and (other == ceiling or ceilings[other] == ceiling) {
+        shown.add(other)
+      }
+    }
+
+    sheet.exposed_by(other => shown.has(other), top).has(secret)
+      and not sheet.exposed_by(other => other != row and shown.has(other), top).has(secret)
+  })
+}
+
+// How often, in a hundred, a random tree's figure is each of these.
+pub data Mix { sensitive: Int, must_show: Int, empty: Int }
+
+// Makes a tree of just this many figures. Each is named ? if it's sensitive, ! if it must be shown,
+// and otherwise for its cost.
+// allow(may-not-terminate): each part is smaller than its total.
+pub fn random_tree(edit rng: random.Rng, size: Int, mix: Mix) -> Figure {
+  name = if rng.below(100) < mix.sensitive {
+    "?"
+  } else if rng.below(100) < mix.must_show {
+    "!"
+  } else {
+    "{rng.below(1 << rng.below(12))}"
+  }
+
+  if size == 1 {
+    return Figure.group(
+      name,
+      if rng.below(100) < mix.empty { 0 } else { 1 + rng.below(1 << rng.below(40)) },
+    )
+  }
+
+  // A total may have one part, or up to about twenty.
+  largest_part = (size - 1).ceil_div(1 + rng.below(10))
+  var parts = List<Figure>(), left = size - 1
+  while left > 0 {
+    part_size =
+      min(left, if rng.below(2) == 0 { largest_part } else { 1 + rng.below(largest_part) })
+    parts.push(random_tree(edit rng, part_size, mix))
+    left -= part_size
+  }
+
+  Figure.total(name, parts)
+}
+
+fn is_marked(figure: Figure) -> Bool { figure.name == "?" }
+
+fn marked_cost(figure: Figure) -> Cost {
+  if figure.name == "!" { return :must_show }
+  if figure.name.to_int() is some(points) and points >= 0 { :points(points) } else { :points(1) }
+}
+
+// Protects one of `random_tree`'s trees and checks the answer. Returns false if it was refused.
+pub fn check_random_tree(root: Figure, sample_size: Int) -> Bool {
+  sheet = Sheet.of(root, is_marked, marked_cost)
+  outcome = smallcounts.protect(
+    root,
+    (figure, _) => is_marked(figure),
+    (figure, _) => marked_cost(figure),
+  ) catch Impossible(refusal) {
+    check_refusal(sheet, refusal, sample_size)
+    return false
+  }
+
+  check_outcome(sheet, outcome)
+  true
+}

@@ -1,0 +1,93 @@
+// A reader who attacks a report by working out the least and the most that each figure could be. It
+// knows nothing about routes or regions, and unlike the model it can read a tree of any size.
+
+import smallcounts { Cost, Figure }
+
+// A figure, whose row is its position in a Sheet. Those under it are the rows before `end`.
+pub data Line { total: Size?, end: Size, count: Int, is_sensitive: Bool, cost: Cost }
+
+pub data Sheet { lines: List<Line> }
+
+// This stands for no limit, since it's far above any count.
+const unlimited: i128 = 1 << 80
+
+pub fn Sheet.of(root: Figure, is_sensitive: fn(Figure) -> Bool, cost: fn(Figure) -> Cost) -> Sheet {
+  var sheet = Sheet { lines: [] }
+  sheet.add(root, none, is_sensitive, cost)
+  sheet
+}
+
+fn Sheet.add(
+  edit self,
+  figure: Figure,
+  total: Size?,
+  is_sensitive: fn(Figure) -> Bool,
+  cost: fn(Figure) -> Cost,
+) {
+  row = @lines.size
+  @lines.push(Line {
+    total,
+    end: row,
+    count: figure.count,
+    is_sensitive: is_sensitive(figure),
+    cost: cost(figure),
+  })
+
+  for part in figure.parts { @add(part, row, is_sensitive, cost) }
+  @lines[row].end = @lines.size
+}
+
+pub fn Sheet.is_group(self, row: Int) -> Bool { @lines[row].end == row + 1 }
+
+pub fn Sheet.is_within(self, row: Int, top: Int) -> Bool { top <= row < @lines[top].end }
+
+// Returns the lowest total above a row that passes the test.
+pub fn Sheet.total_above(self, row: Int, is_wanted: fn(Int) -> Bool) -> Int? {
+  var above = row
+  for _ in 0..row {
+    above = try @lines[above].total
+    if is_wanted(above) { return above }
+  }
+
+  none
+}
+
+data Range { least: i128 = 0, most: i128 = 0 }
+
+// Returns the sensitive rows that can be worked out from those shown at or under `top`.
+pub fn Sheet.exposed_by(self, is_shown: fn(Int) -> Bool, top: Int = 0) -> List<Int> {
+  lines = @lines[top..@lines[top].end]
+
+  // From the groups upward: what each figure could be, going by itself and what's under it.
+  var own = List.filled(lines.size, Range {}), of_parts = List.filled(lines.size, Range {})
+  for at, line in reverse lines {
+    own[at] = if is_shown(top + at) {
+      Range { least: line.count, most: line.count }
+    } else if @is_group(top + at) {
+      Range { least: 0, most: unlimited }
+    } else {
+      of_parts[at]
+    }
+
+    if at > 0 and line.total is some(total) {
+      of_parts[total - top].least += own[at].least
+      of_parts[total - top].most += own[at].most
+    }
+  }
+
+  // From the top down: it's also its total less its siblings.
+  var exposed = List<Int>()
+  for at, line in lines {
+    if at > 0 and line.total is some(total) {
+      (whole, parts, part) = (own[total - top], of_parts[total - top], own[at])
+      own[at] = Range {
+        least: max(part.least, whole.least - (parts.most - part.most)),
+        most: min(part.most, whole.most - (parts.least - part.least)),
+      }
+    }
+
+    if line.is_sensitive and own[at].least == own[at].most { exposed.push(top + at) }
+  }
+
+  exposed
+}
