@@ -1,8 +1,14 @@
 // Protects trees that are far larger than the model can check, and has some of them refused. Any
-// step that took quadratic time in the number of figures would keep this from finishing.
+// step that took quadratic time in the number of figures would keep this from finishing. The reader
+// then checks each account and each refusal.
 
 import random
-import smallcounts { Cost, Figure, Impossible, Place, Report }
+import smallcounts { Cost, Figure, Impossible, Report }
+import ../tests/audit { Mix }
+import ../tests/reader { Sheet }
+
+// How many of a refusal's figures are each shown to play a part.
+const blame_sample = 5
 
 // allow(may-not-terminate): `levels` counts down from at most 6.
 fn bushy(edit rng: random.Rng, width: Size, levels: Size) -> Figure {
@@ -22,9 +28,9 @@ fn deep(edit rng: random.Rng, levels: Int) -> Figure {
   figure
 }
 
-fn is_small(figure: Figure, _place: Place) -> Bool { figure.count < 5 }
+fn is_small(figure: Figure) -> Bool { figure.count < 5 }
 
-fn by_count(figure: Figure, _place: Place) -> Cost { :points(figure.count) }
+fn by_count(figure: Figure) -> Cost { :points(figure.count) }
 
 // Counts the blanks. It panics at a figure that's altered or sensitive, or that one sum gives away.
 fn checked_blanks(figure: Figure, report: Report) -> Int {
@@ -44,10 +50,18 @@ fn checked_blanks(figure: Figure, report: Report) -> Int {
 
 fn try_protecting(title: Str, root: Figure) {
   start = Clock.monotonic()
-  outcome = smallcounts.protect(root, is_small, by_count)
+  outcome =
+    smallcounts.protect(root, (figure, _) => is_small(figure), (figure, _) => by_count(figure))
   blanks = outcome.account.blanks().size
   Console.print("{title}: {blanks} blanks in {Clock.monotonic() - start}")
   if checked_blanks(root, outcome.report) != blanks { panic("a blank isn't in the account") }
+  audit.check_outcome(Sheet.of(root, is_small, by_count), outcome)
+}
+
+fn is_empty(figure: Figure) -> Bool { figure.count == 0 }
+
+fn only_if_empty(figure: Figure) -> Cost {
+  if is_empty(figure) { :points(1) } else { :must_show }
 }
 
 // Only the empty groups are sensitive, and everything else must be shown.
@@ -55,12 +69,11 @@ fn try_refusing(title: Str, root: Figure) {
   start = Clock.monotonic()
   _ = smallcounts.protect(
     root,
-    (figure, _) => figure.count == 0,
-    (figure, _) => {
-      if figure.count == 0 { :points(1) } else { :must_show }
-    },
+    (figure, _) => is_empty(figure),
+    (figure, _) => only_if_empty(figure),
   ) catch Impossible(refusal) {
-    return Console.print("{title}: {refusal.exposed.size} exposed in {Clock.monotonic() - start}")
+    Console.print("{title}: {refusal.exposed.size} exposed in {Clock.monotonic() - start}")
+    return audit.check_refusal(Sheet.of(root, is_empty, only_if_empty), refusal, blame_sample)
   }
 
   panic("empty groups can't protect each other")
@@ -76,4 +89,13 @@ fn main() {
   try_both("a million groups under one total", bushy(edit rng, width: 1_000_000, levels: 1))
   try_both("a million groups in six levels", bushy(edit rng, width: 10, levels: 6))
   try_both("a thousand levels", deep(edit rng, levels: 1000))
+
+  // These are uneven, and have every kind of reason and of blame.
+  for must_show in [0, 40] {
+    root =
+      audit.random_tree(edit rng, size: 200_000, mix: Mix { sensitive: 10, must_show, empty: 70 })
+    if audit.check_random_tree(root, blame_sample) != (must_show == 0) {
+      panic("the wrong tree was refused")
+    }
+  }
 }
