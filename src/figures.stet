@@ -20,6 +20,13 @@ pub fn Figure.group(name: Str, count: Int) -> Figure { Figure { name, count } }
 
 // Makes a figure whose count is the sum of its parts.
 pub fn Figure.total(name: Str, take parts: List<Figure>) -> Figure fails TooLarge {
+  spec sum = (old parts).sum(part => part.count)
+
+  claim succeeds == (Int.min_value() <= sum <= Int.max_value())
+  claim if succeeds {
+    result.name == name and result.count == sum and result.parts == parts
+  }
+
   count = Int.of(sum_of(parts)) else fail TooLarge { name }
   Figure { name, count, parts }
 }

@@ -44,3 +44,33 @@ test "parts can't add up by overflowing" {
   parts = [Int.max_value(), Int.max_value(), 2].map(count => Figure.group("Part", count))
   expect complaint(Figure { name: "All", count: 0, parts }) == "All isn't the sum of its parts"
 }
+
+test "the first bad figure is reported, parts before their total, and no rule is asked about it" {
+  bad = each(Figure.group("Bad", -1), Figure {
+    name: "Bad",
+    count: 3,
+    parts: [Figure.group("Part", 2)],
+  })
+
+  root = Figure {
+    name: "All",
+    count: -5,
+    parts: [Figure.group("Good", 1), bad, Figure.group("Later", -1)],
+  }
+
+  var asked = List<Text>()
+  _ = judge(
+    root,
+    (figure, _) => {
+      asked.push(figure.name)
+      false
+    },
+    (_, _) => :must_show,
+  ) catch e {
+    expect "{e}".starts_with("All / Bad ")
+    expect asked == if bad.is_total() { ["Good", "Part"] } else { ["Good"] }
+    return
+  }
+
+  panic("a bad tree was judged")
+}
