@@ -71,6 +71,7 @@ fn explain(region: Region) -> List<Blank> {
 
   var blanks = List<Blank>(), next = 0
   for at, blank in region.blanks {
+    // So `sensitive[next]` is the first sensitive figure from here on.
     invariant next == region.blanks[..at].count(each => each.node.is_sensitive)
 
     proof has_two_sides(region, at, giver)

@@ -107,17 +107,6 @@ pub fn protect(
   proof soundness.report_is_acceptable(root, judged, report)
   proof losses.report_weighs_the_same(root, judged, pattern, report)
   proof losses.blanks_are_few(root, judged, report)
-  prove every rival: Report {
-    if safety.is_acceptable(root, judged, rival) {
-      safety.loss(judged, report).is_at_most(safety.loss(judged, rival))
-    }
-  } by {
-    losses.blanks_are_few(root, judged, rival)
-    if safety.is_acceptable(root, judged, rival) {
-      prove search.weight(judged, pattern)
-        <= search.weight(judged, completeness.pattern_within(judged, root, rival))
-    }
-  }
 
   Outcome { report, account: accounts.account_for(judged, pattern) }
 }

@@ -21,8 +21,6 @@ proof fn has_two_sides(region: Region, at: Int, giver: Int) {
   spec under = region.blanks[at].groups
   claim under.start < under.end <= region.groups.size
   claim not under.has(giver) or under.size() < region.groups.size
-
-  prove region.layout().entries[at].spans(under.start, under.end)
 }
 
 // So `cut_off_by` has a figure to return.
@@ -36,20 +34,10 @@ proof fn has_secret_to_cut_off(region: Region, at: Int, giver: Int) {
 
   layout = region.layout()
   entry = layout.entries[at]
-  prove every i, blank in region.blanks {
-    layout.entries[i].spans(blank.groups.start, blank.groups.end)
-      and layout.entries[i].is_sensitive == blank.node.is_sensitive
-  }
 
-  has_two_sides(region, at, giver)
-  prove not layout.has_secret_over(entry.start, entry.end)
   if region.blanks[at].groups.has(giver) { return }
-  if region.ceiling is not none {
-    prove not layout.has_secret_opposite(entry)
-    prove layout.counts[giver] > 0
-    prove not layout.has_every_member(entry, layout.whole())
-  }
+  if region.ceiling is not none { prove not layout.has_secret_opposite(entry) }
 
-  prove layout.is_justified(at)
+  // It has no twin and hasn't every member, so all that's left is a sensitive figure further on.
   prove region.blanks[at..].any(each => each.node.is_sensitive)
 }

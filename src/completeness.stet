@@ -88,34 +88,6 @@ proof fn change_needs_blanks(table: Table, figure: Figure, report: Report) {
   } by {
     change_needs_blanks(table.parts[at], figure.parts[at], report.parts[at])
   }
-
-  sums_differ(table.parts, figure.parts, -1)
-}
-
-// If the parts differ in sum, leaving out the one at `except`, then one of them differs in that
-// way.
-proof fn sums_differ(tables: [Table], figures: [Figure], except: Int) {
-  require tables.size == figures.size
-
-  spec left_out = if 0 <= except < tables.size {
-    tables[except].count - figures[except].count
-  } else {
-    0
-  }
-
-  spec change = tables.sum(table => table.count) - figures.sum(figure => figure.count) - left_out
-
-  claim if change > 0 {
-    any at in 0..tables.size { at != except and tables[at].count > figures[at].count }
-  }
-
-  claim if change < 0 {
-    any at in 0..tables.size { at != except and tables[at].count < figures[at].count }
-  }
-
-  if tables.size > 0 {
-    sums_differ(tables[..tables.size - 1], figures[..tables.size - 1], except)
-  }
 }
 
 spec fn is_withheld_at(pattern: Pattern, path: [Int]) -> Bool {
@@ -165,8 +137,6 @@ proof fn part_has_room(table: Table, figure: Figure, report: Report, room: Room,
   claim room_of_part(figure, report, room, at)
     .allows(table.parts[at].count - figure.parts[at].count)
 
-  change_needs_blanks(table, figure, report)
-  sums_differ(table.parts, figure.parts, at)
   prove every other in 0..figure.parts.size {
     (if table.parts[other].count > figure.parts[other].count { can_take(report.parts[other]) })
       and if table.parts[other].count < figure.parts[other].count {

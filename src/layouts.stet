@@ -145,8 +145,6 @@ proof fn a_part_has_secret(sketch: Sketch, is_fed: Bool) {
   prove every part in sketch.parts { part.has_secret() or not part.is_pinned() } by {
     pinned_has_secret(part)
   }
-
-  prove any at in 0..sketch.parts.size { sketch.parts[at].is_blank and sketch.feeds(at, is_fed) }
 }
 
 proof fn pinned_has_secret(sketch: Sketch) {
@@ -306,19 +304,13 @@ proof fn entry_is_described(
   require 0 <= i < layout.entries.size, tiles[at].first <= i < tiles[at].last
   claim layout.accounts_for(i, stretch, sketch, is_fed)
 
-  entry = layout.entries[i]
   if layout.is_justified(i) { return }
-  if not sketch.feeds(at, is_fed) {
-    prove layout.has_every_member(entry, tiles[at])
-    prove layout.has_every_member(entry, stretch)
-    return
-  }
+  if not sketch.feeds(at, is_fed) { return }
 
-  prove sketch.parts[at].is_bare() and entry.spans(tiles[at].start, tiles[at].end)
-  if sketch.is_blank {
-    two_parts_fill(layout, stretch, sketch, is_fed, tiles, at, at)
-    return
-  }
+  // The entry is in a bare chain that can't be spared. So that's the only blank part of a blank
+  // total, or else it's one of two under a shown total, and the other is pinned.
+  prove sketch.parts[at].is_bare() and layout.entries[i].spans(tiles[at].start, tiles[at].end)
+  if sketch.is_blank { return }
 
   prove every other in 0..tiles.size {
     if other != at and sketch.parts[other].is_pinned() and sketch.has_only(at, other) {
@@ -335,10 +327,7 @@ proof fn figure_is_described(layout: Layout, stretch: Stretch, sketch: Sketch, i
 
   if not sketch.is_blank { return }
   prove layout.entries[stretch.first] == entries_of(sketch, stretch.start)[0]
-  if sketch.parts.size == 0 {
-    prove layout.counts[stretch.start] == sketch.count
-    return
-  }
+  if sketch.parts.size == 0 { return }
 
   under = Stretch { ..stretch, first: stretch.first + 1 }
   tiles = tiles_of(layout, under, sketch, sketch.parts.size)

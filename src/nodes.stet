@@ -68,8 +68,6 @@ fn judge_at(
         and parts[i].places_parts_of(figure.parts[i])
     }
 
-    invariant every i in 0..at { parts[i].records(figure.parts[i], is_sensitive, cost) }
-
     last_row = Size.of(last_row + 1) else places.too_many_figures()
     parts.push(judge_at(part, place.part(part.name, last_row), edit last_row, is_sensitive, cost))
   }

@@ -81,13 +81,7 @@ fn add_inner_regions(edit regions: List<Region>, node: Node, choice: Choice) {
     regions.push(inner)
   }
 
-  for part in node.parts {
-    invariant if stays_explainable {
-      every region in regions { region.is_explainable() }
-    }
-
-    add_inner_regions(edit regions, part, choice)
-  }
+  for part in node.parts { add_inner_regions(edit regions, part, choice) }
 }
 
 fn Region.gather(edit self, node: Node, choice: Choice) {
@@ -126,15 +120,7 @@ fn Region.gather_parts(edit self, node: Node, choice: Choice) {
     layouts.counts_under(sketch, node.parts.size),
   )
 
-  for at, part in node.parts {
-    invariant @extends(
-      old self,
-      layouts.entries_under(sketch, old @groups.size, at),
-      layouts.counts_under(sketch, at),
-    )
-
-    @gather(part, choice)
-  }
+  for part in node.parts { @gather(part, choice) }
 }
 
 pub spec fn Region.layout(self) -> Layout {

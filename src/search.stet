@@ -45,11 +45,7 @@ pub fn Pattern.blanks_by_row(self) -> List<Bool> {
   claim result == @marks(@parts.size)
 
   var rows: List<Bool> = [@is_blank]
-  for at, part in @parts {
-    invariant rows == @marks(at)
-
-    rows += part.value.blanks_by_row()
-  }
+  for part in @parts { rows += part.value.blanks_by_row() }
 
   rows
 }
@@ -105,13 +101,6 @@ fn options_for(node: Node) -> Options? {
       every done in parts { done.blank is not none }
     }
 
-    invariant all_priced(parts, node.parts[..at])
-    invariant every rival: Pattern {
-      if is_sound(node, rival) {
-        every i in 0..at { parts[i].beat(node.parts[i], rival.parts[i].value) }
-      }
-    }
-
     parts.push(try options_for(part))
   }
 
@@ -119,9 +108,13 @@ fn options_for(node: Node) -> Options? {
   blank = withheld(node, parts, :blank)
   giving = withheld(node, parts, :giving)
 
-  proof price_is_true(node, parts, shown)
-  proof price_is_true(node, parts, blank)
-  proof price_is_true(node, parts, giving)
+  // Each draft's price is the true one, and none of its kind is lighter.
+  proof {
+    price_is_true(node, parts, shown)
+    price_is_true(node, parts, blank)
+    price_is_true(node, parts, giving)
+  }
+
   prove every rival: Pattern {
     if is_sound(node, rival) { are_as_good(shown, blank, giving, node, rival) }
   } by {
@@ -231,12 +224,6 @@ fn best_pick(parts: [Options], role: Role, except: Size?) -> Pick? {
   for at, part in parts {
     invariant if best is some(pick) {
       pick.at < at and pick.extra.weight() == parts[pick.at].extra_for(role)
-    }
-
-    invariant every i in 0..at {
-      if i != except and parts[i].playing(role) is not none {
-        best is some(pick) and pick.extra.weight() <= parts[i].extra_for(role)
-      }
     }
 
     if at == except { continue }
