@@ -29,6 +29,9 @@ pub fn Account.blanks(self) -> [Blank] { @blanks }
 
 // Returns a line for each blank.
 pub fn Account.private_text(self) -> Text {
+  claim never panics
+  claim terminates
+
   @blanks.map(blank => "{blank.place} ({blank.count}) {describe(blank.reason)}").join("\n")
 }
 

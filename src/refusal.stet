@@ -18,6 +18,9 @@ pub data Impossible {
 // still private: a sensitive figure that must be shown is to blame, and so is named.
 Impossible is Shown {
   fn text(self) -> Text {
+    claim never panics
+    claim terminates
+
     exposed = @exposed.size.with_noun("sensitive figure", "sensitive figures")
     blamed = @must_show.map(place => "{place}").join("; ")
     "can't protect {exposed} while showing {blamed}"
