@@ -7,7 +7,8 @@
 - **What does the reader know?** "Everything published" is taken to mean the names, the shape of the
   tree and the figures that are shown. A reader who also knows the sensitivity test and the costs
   can learn more from where the blanks are. If 1 to 4 is sensitive, two blanks that add up to 2 are
-  probably 1 and 1, although 0 and 2 fit as well.
+  probably 1 and 1, although 0 and 2 fit as well. Rule 6 below is about what the tree holds, and not
+  about such guesses.
 - **Whom does a refusal name?** "Names them" could mean the figures that must be shown or the
   sensitive ones. A refusal lists both.
 - **May a refusal's message name a sensitive figure?** It does if that figure is also `:must_show`,

@@ -58,17 +58,33 @@ A million figures take about a second, and some 600 MB.
 - **A reader who knows more than the tree,** such as your rules, or another report on the same people. If only counts from 1 to 4 are sensitive, two blanks that add up to 2 are probably 1 and 1.
 
 ## What's proved
-- For every blank, another table of nonnegative whole numbers adds up, agrees with everything that's published, and gives that figure a different value.
-- The report has your tree's names and shape, and every count that it shows is yours.
-- Each figure that was recorded as sensitive is blank, and each that was recorded as `:must_show` is shown. Recording your rules' answers is only tested.
-- `BadFigure` comes exactly when a count is negative or a total is wrong. A sound tree isn't refused if nothing in it must be shown.
+Call a report *acceptable* if it has your tree's names, shape and counts, withholds each figure that your test calls sensitive, shows each that you call `:must_show`, and gives no sensitive figure away.
 
-src/safety.stet has the exact wording. The proofs cover calls that don't panic, and are checked for rules that look up any answer by row (proved.stet).
+- **Your rules' answers are the ones that count,** each for its own figure and with that figure's true row, depth and names.
+- **The report is acceptable.** For every blank, sensitive or not, another table of nonnegative whole numbers adds up, agrees with everything that's published, and gives that figure a different value.
+- **You're refused only when you have to be.** `BadFigure` comes exactly when a count is negative or a total is wrong. Otherwise `Impossible` comes exactly when no report would be acceptable.
+- **No acceptable report is cheaper,** and none at the same cost has fewer blanks. The account's `total_cost` is the cost of the report's blanks.
+- **A report holds nothing about its blanks but where they are.** If two calls have the same names, the same shape, blanks in the same places and the same counts elsewhere, their reports are equal, whatever the blanks hold and whichever are sensitive. Where the blanks are can still tell a reader something, as above.
+- **`protect` always ends, and doesn't panic,** whether it returns an account or a refusal. There are three exceptions: one of your rules panics or hangs, the stack or the memory runs out, or the tree has more than 2^56 figures, which is checked at run time. `private_text()` and `Impossible`'s message can't panic either.
+- **`Figure.total` is the sum of its parts,** and fails only if that isn't an Int.
+
+The exact wording is in the claims on `protect`, src/safety.stet and proved.stet. The proofs are checked for rules that look up any answer by figure and place. For a rule that changes something as it answers, it's only tested that its answers are the ones used.
+
+`stet add` still warns of 2 calls of `panic` and 19 guards, since it counts without reading the claims. Nine of the guards are on the stack's depth, and one `panic` is the limit of 2^56. The claims rule out the rest, and `stet prove deps` checks them in your project.
 
 ## What's only tested
-These are compared with a model that tries every choice of blanks against every table of small numbers, on random trees of up to ten figures and on every shape of up to four:
-- No cheaper choice of blanks is safe, and none at the same cost has fewer.
-- `Impossible` comes only when no choice is safe. It lists every exposed figure, the figures that it blames are enough to expose them, and each of those plays a part.
-- The account lists every blank, with a true reason.
+- **The account** lists every blank, with its count and a true reason.
+- **A refusal** lists every exposed figure. The figures that it blames are enough to expose them, and each of those plays a part.
 
-Printing and JSON are tested by example. test/large.stet runs trees of a million figures, and of a thousand levels.
+Two independent checks cover those:
+
+| Check | Trees |
+|-|-|
+| A model that tries every choice of blanks against every table of small numbers. It also checks that the choice is the cheapest, and that refusals are needed | Random ones of up to ten figures, and every shape of up to four |
+| A reader who works out each figure's range, and is itself compared with the model | Random ones of up to 120 figures. In test/large.stet, trees of 200,000 to a million figures and of a thousand levels, where it checks every reason, but only that a sample of the blamed figures play a part |
+
+These are tested by example:
+- Text and JSON, and that neither says which blanks are sensitive or what they hold.
+- Which figure a `BadFigure` names, the order in which your rules are asked, and how ties are broken.
+- A refusal's message has none of the tree's counts.
+- A program that prints or encodes the whole account doesn't compile, and one that imports the package can be released (test/importer.sh).
