@@ -118,3 +118,29 @@ test "neither text nor JSON says which blanks are sensitive, or what they hold" 
   expect published(small: each(0..=5), sensitive: each("A", "B", "A B"))
     == published(small: 2, sensitive: "A")
 }
+
+test "a name can't add a figure to the printed report, or move one under another" {
+  root = Figure.total("All", [
+    Figure.group("North: 500\n  South", 31),
+    Figure.group("  East", 12),
+    Figure.group("West\u{1b}[2K\u{202e}", 9),
+    Figure.group("Age: 18 / over", 7),
+  ])
+
+  expect "{protect(root, is_small, by_count).report}".lines() == [
+    `All: 59`,
+    `  "North: 500\n  South": 31`,
+    `  "  East": 12`,
+    `  "West\u001b[2K\u202e": 9`,
+    `  Age: 18 / over: 7`,
+  ]
+}
+
+test "a name can't add a line to the account, or pass for two figures" {
+  root = Figure.total("All", [Figure.group("East\nWest", 2), Figure.group("Sales / PR", 9)])
+  expect protect(root, is_small, by_count).account.private_text().lines() == [
+    `All / "East\nWest" (2) is sensitive: a member of All / "East\nWest" could be in `
+      + `All / "Sales / PR" instead`,
+    `All / "Sales / PR" (9) would give away All / "East\nWest"`,
+  ]
+}
