@@ -43,7 +43,7 @@ demo/main.stet is a longer program, which also handles a refusal.
 | `Figure` | A `name`, a `count` and its `parts`. `Figure.total` adds the parts up for you. If you have the totals already, write `Figure { name, count, parts }`, or read one from JSON. |
 | `Place` | Where a figure is: its `names()` from the top down, its `depth`, and its `row` in the printed tree. Both numbers start at 0. |
 | `Cost` | `:points(n)`, for any n from 0 up, or `:must_show`. Give everything `:points(1)` to get the fewest blanks. |
-| `Report` | The tree to publish, with a `count` of none for each blank. It prints as above, and in JSON a blank is null. |
+| `Report` | The tree to publish, with a `count` of none for each blank. It prints as above, with quotes around a name that could be misread, such as one with a line break. In JSON a blank is null. |
 | `Account` | The `total_cost`, and `blanks()`, each with its `place`, its true `count` and a `reason`. `:sensitive(move)` gives a move of one member that would change it and nothing that's published. `:covers(place)` names a sensitive figure that showing this one would give away. |
 
 | `protect` fails with | When |
@@ -83,8 +83,10 @@ Two independent checks cover those:
 | A model that tries every choice of blanks against every table of small numbers. It also checks that the choice is the cheapest, and that refusals are needed | Random ones of up to ten figures, and every shape of up to four |
 | A reader who works out each figure's range, and is itself compared with the model | Random ones of up to 120 figures. In test/large.stet, trees of 200,000 to a million figures and of a thousand levels, where it checks every reason, but only that a sample of the blamed figures play a part |
 
+The proofs are about values, and **printing them is only tested.** On random trees with misleading names, a report's text and JSON read back as that report, and the places in an account or a failure as those places.
+
 These are tested by example:
-- Text and JSON, and that neither says which blanks are sensitive or what they hold.
+- Neither text nor JSON says which blanks are sensitive or what they hold.
 - Which figure a `BadFigure` names, the order in which your rules are asked, and how ties are broken.
 - A refusal's message has none of the tree's counts.
 - A program that prints or encodes the whole account doesn't compile, and one that imports the package can be released (test/importer.sh).

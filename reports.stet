@@ -2,6 +2,7 @@
 
 import json { Json }
 import ./src/figures { Figure }
+import ./src/labels { label }
 import ./src/search { Pattern }
 
 // Has the names and the shape of the user's tree. A count is none if it's withheld, for any reason.
@@ -32,7 +33,7 @@ Report is Shown {
 }
 
 fn Report.add_lines(self, edit lines: List<Text>, indent: Str) {
-  lines.push("{indent}{@name}: {@count.map(count => "{count}") else "*"}")
+  lines.push("{indent}{label(@name)}: {@count.map(count => "{count}") else "*"}")
   for part in @parts { part.add_lines(edit lines, "{indent}  ") }
 }
 

@@ -1,6 +1,7 @@
 // The hierarchy of counts that the user passes in.
 
 import json { Json }
+import ./labels { label }
 
 // A named count. If it has parts, it's their total. Otherwise it's a group.
 pub data Figure { name: Text, count: Int, parts: List<Figure> = [] }
@@ -12,7 +13,7 @@ pub data TooLarge { name: Text }
 
 TooLarge is Shown {
   fn text(self) -> Text {
-    "the parts of {@name} add up to a number that's out of range"
+    "the parts of {label(@name)} add up to a number that's out of range"
   }
 }
 

@@ -1,5 +1,7 @@
 // Says where a figure is in its tree, and nothing about its count.
 
+import ./labels { label_in_place }
+
 // `row` is the figure's position, from 0, when the tree is listed with each total above its parts.
 // It tells figures apart even if they have the same names. `depth` is 0 for the grand total.
 //
@@ -12,7 +14,7 @@ Path is Equal
 pub Place is Equal
 
 pub Place is Shown {
-  fn text(self) -> Text { @names().join(" / ") }
+  fn text(self) -> Text { @names().map(name => label_in_place(name)).join(" / ") }
 }
 
 internal fn top(name: Str) -> Place {
