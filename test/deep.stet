@@ -1,4 +1,5 @@
-// Checks that a deep tree takes about as long as a shallow one with as many figures.
+// Checks that a deep tree takes about as long as a shallow one with as many figures, whatever the
+// rules say of its totals and groups, and so whether it's protected or refused.
 
 import smallcounts { Cost, Figure, Impossible }
 
@@ -6,8 +7,8 @@ const figures = 400_000
 const deep_levels = 100_000
 const shallow_levels = 10
 
-// Work that's repeated at each level makes the deep tree ten or more times slower.
-const allowed_ratio = 5
+// Work that's repeated at each level makes the deep tree four or more times slower.
+const allowed_ratio = 3
 
 // Each figure is named for what the rules say of it.
 type Kind = sensitive | ordinary | must_show
@@ -58,7 +59,13 @@ fn keeps_pace(kinds: Kinds) -> Bool {
 }
 
 fn main() {
-  if not keeps_pace(Kinds { totals: :sensitive, groups: :must_show, last_group: :sensitive }) {
-    panic("a deep tree is far slower")
+  for totals in Kind.all {
+    for groups in Kind.all {
+      for last_group in [Kind.sensitive, :must_show] {
+        if not keeps_pace(Kinds { totals, groups, last_group }) {
+          panic("a deep tree is far slower")
+        }
+      }
+    }
   }
 }
