@@ -51,7 +51,7 @@ demo/main.stet is a longer program, which also handles a refusal.
 | `BadFigure` | A count is `:negative(place)`, or a total `:does_not_add_up(place)`. |
 | `Impossible` | No choice of blanks is safe. `must_show` lists the figures to blame, and `exposed` the sensitive ones that they give away. Keep both private, and the message too: it has no counts, but it names the figures to blame, and one of those may be sensitive itself. |
 
-A million figures take about a second, and some 600 MB.
+A million figures take about a second, and some 600 MB, however deep the tree is. Text is another matter, since a line grows with its figure's depth.
 
 ## What it doesn't protect against
 - **A narrow range.** A sensitive figure always has another possible value, but may have only one. Two blanks that add up to 1 are each 0 or 1.
@@ -89,4 +89,5 @@ These are tested by example:
 - Neither text nor JSON says which blanks are sensitive or what they hold.
 - Which figure a `BadFigure` names, the order in which your rules are asked, and how ties are broken.
 - A refusal's message has none of the tree's counts.
+- A tree of 100,000 levels takes about as long as a shallow one (test/deep.stet).
 - A program that prints or encodes the whole account doesn't compile, and one that imports the package can be released (test/importer.sh).

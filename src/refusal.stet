@@ -3,7 +3,7 @@
 
 import ./nodes { Node }
 import ./places { Place }
-import ./regions { Region }
+import ./regions { Region, Span }
 
 // Both lists are in the order of the tree's rows.
 pub data Impossible {
@@ -52,25 +52,23 @@ fn Impossible.add_leaks(edit self, region: Region) {
   proved require region.has_spans_in_range()
 
   has_members = region.groups.any(group => group.count > 0)
-  var is_blamed = List.filled(region.floor.size, false)
-  var leaks_by_subtraction = false, leaks_by_emptiness = false
+  var is_summed = List.filled(region.floor.size, false), summed_until: Size = 0
+  var under_remainder: Span? = none, leaks_by_emptiness = false
 
   for blank in region.blanks {
     if not blank.node.is_sensitive { continue }
 
     if blank.groups.size() == 0 {
-      // It's the sum of the figures shown under it.
-      for at in blank.floor.start..blank.floor.end { is_blamed[at] = true }
+      // It's the sum of the figures shown under it, which a total above it may have marked already.
+      for at in max(blank.floor.start, summed_until)..blank.floor.end { is_summed[at] = true }
+      summed_until = max(summed_until, blank.floor.end)
     } else if region.ceiling is none {
       // A member could be added from outside.
       continue
     } else if blank.groups.size() == region.groups.size and blank.node.count > 0 {
-      // It's the ceiling less the figures shown beside it.
-      for at in 0..region.floor.size {
-        if not blank.floor.has(at) { is_blamed[at] = true }
-      }
-
-      leaks_by_subtraction = true
+      // It's the ceiling less the figures shown beside it. Each such remainder is under the
+      // one before, so all of those figures are beside the last.
+      under_remainder = blank.floor
     } else if not has_members {
       leaks_by_emptiness = true
     } else {
@@ -83,10 +81,13 @@ fn Impossible.add_leaks(edit self, region: Region) {
   // If the floor uses up the whole ceiling, each blank group has to be 0. A reader doesn't need the
   // floor's own zeros to see that.
   for at, node in region.floor {
-    if is_blamed[at] or (leaks_by_emptiness and node.count > 0) { @must_show.push(node.place) }
+    is_subtracted = under_remainder is some(span) and not span.has(at)
+    if is_summed[at] or is_subtracted or (leaks_by_emptiness and node.count > 0) {
+      @must_show.push(node.place)
+    }
   }
 
-  if region.ceiling is some(ceiling) and (leaks_by_subtraction or leaks_by_emptiness) {
+  if region.ceiling is some(ceiling) and (under_remainder is not none or leaks_by_emptiness) {
     @must_show.push(ceiling.place)
   }
 }

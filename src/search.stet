@@ -44,10 +44,16 @@ pub fn Pattern.cost(self) -> i128 { @price.cost }
 pub fn Pattern.blanks_by_row(self) -> List<Bool> {
   claim result == @marks(@parts.size)
 
-  var rows: List<Bool> = [@is_blank]
-  for part in @parts { rows += part.value.blanks_by_row() }
-
+  var rows = List<Bool>()
+  @add_rows(edit rows)
   rows
+}
+
+fn Pattern.add_rows(self, edit rows: List<Bool>) {
+  claim rows == old rows + @marks(@parts.size)
+
+  rows.push(@is_blank)
+  for part in @parts { part.value.add_rows(edit rows) }
 }
 
 // Whether each row is blank, for this figure and its first `count` parts.
