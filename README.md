@@ -51,6 +51,8 @@ demo/main.stet is a longer program, which also handles a refusal.
 | `BadFigure` | A count is `:negative(place)`, or a total `:does_not_add_up(place)`. |
 | `Impossible` | No choice of blanks is safe. `must_show` lists the figures to blame, and `exposed` the sensitive ones that they give away. Keep both private, and the message too: it has no counts, but it names the figures to blame, and one of those may be sensitive itself. |
 
+Read JSON with `json.decode_strict<Figure>(text)`. A plain `json.decode` skips a misspelled `parts`, and so silently takes that total for a group. Write it with `json.encode_deep(outcome.report)`. Both fail on a tree of more than 256 levels.
+
 A million figures take about a second, and some 600 MB, however deep the tree is. Text is another matter, since a line grows with its figure's depth.
 
 ## What it doesn't protect against
@@ -86,6 +88,7 @@ Two independent checks cover those:
 The proofs are about values, and **printing them is only tested.** On random trees with misleading names, a report's text and JSON read back as that report, and the places in an account or a failure as those places.
 
 These are tested by example:
+- What JSON is refused.
 - Neither text nor JSON says which blanks are sensitive or what they hold.
 - Which figure a `BadFigure` names, the order in which your rules are asked, and how ties are broken.
 - A refusal's message has none of the tree's counts.

@@ -103,6 +103,25 @@ test "figures can be read from JSON, and a blank is written as null" {
       + `{"name":"B","count":null,"parts":[]},{"name":"C","count":30,"parts":[]}]}`
 }
 
+test "a strict read refuses a misspelled `parts`, which a plain one takes for a group" {
+  text = `{"name":"All","count":3,"Parts":[{"name":"A","count":3}]}`
+  expect json.decode<Figure>(text) == Figure.group("All", 3)
+  expect json.decode_strict<Figure>(text) fails json.Error { .. }
+}
+
+fn nested_json(levels: Size) -> Text {
+  `{"name":"A","count":3,"parts":[`.repeat(levels) + "]}".repeat(levels)
+}
+
+test "JSON holds up to 256 levels, and fails on more" {
+  deepest = json.decode_strict<Figure>(nested_json(256))
+  report = protect(deepest, (_, _) => false, by_count).report
+  expect json.encode_deep(report) == nested_json(256)
+
+  expect json.decode_strict<Figure>(nested_json(257)) fails json.Error { .. }
+  expect json.encode_deep(Report { name: "A", count: 3, parts: [report] }) fails TooDeep {}
+}
+
 // The two small groups add up to 5, and are the cheapest to withhold.
 fn published(small: Int, sensitive: Str) -> (Text, Text) {
   groups = [Figure.group("A", small), Figure.group("B", 5 - small), Figure.group("C", 30)]
