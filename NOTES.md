@@ -6,14 +6,19 @@
   0 or 1. A wider range would need more blanks, and a way to say how wide.
 - **What does the reader know?** "Everything published" is taken to mean the names, the shape of the
   tree and the figures that are shown. A reader who also knows the sensitivity test and the costs
-  can learn more from where the blanks are. If 1 to 4 is sensitive, two blanks that add up to 2 are
-  probably 1 and 1, although 0 and 2 fit as well. Rule 6 below is about what the tree holds, and not
-  about such guesses.
+  can sometimes work a figure out exactly. With the rules in README.md's example, a total of 8 over
+  0, * and * can only have come from 4 and 4, since the 0 would have been the cheaper cover for a
+  lone sensitive figure. Rule 6 below is about what the tree holds, and not about that. Stopping such
+  a reader would take more blanks than the cheapest, and so would end rule 5.
 - **Whom does a refusal name?** "Names them" could mean the figures that must be shown or the
   sensitive ones. A refusal lists both.
 - **May a refusal's message name a sensitive figure?** It does if that figure is also `:must_show`,
   since SPEC.md says to name such figures. Even when it names only others, they point to what's
-  exposed. So README.md says to keep the message private.
+  exposed. So README.md says to keep the message private, but a `main` that doesn't catch the
+  refusal logs it. The alternative is a message that only counts, with the names left in the lists.
+- **Should text tell apart siblings with the same name?** It doesn't, so the account can say that
+  `All / A` would give away `All / A`, and a refusal's message is as vague. The values have each
+  place's `row`. The alternatives are to print the row too, or to refuse such a tree.
 
 ## What must always hold
 1. Nobody can work out a sensitive figure: another table of nonnegative whole numbers fits

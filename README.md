@@ -49,7 +49,7 @@ demo/main.stet is a longer program, which also handles a refusal.
 | `protect` fails with | When |
 |-|-|
 | `BadFigure` | A count is `:negative(place)`, or a total `:does_not_add_up(place)`. |
-| `Impossible` | No choice of blanks is safe. `must_show` lists the figures to blame, and `exposed` the sensitive ones that they give away. Keep both private, and the message too: it has no counts, but it names the figures to blame, and one of those may be sensitive itself. |
+| `Impossible` | No choice of blanks is safe. `must_show` lists the figures to blame, and `exposed` the sensitive ones that they give away. Keep both private, and the message too: it has no counts, but it names the figures to blame, and one of those may be sensitive itself. If you don't catch it, `main` logs that message. |
 
 Read JSON with `json.decode_strict<Figure>(text)`. A plain `json.decode` skips a misspelled `parts`, and so silently takes that total for a group. Write it with `json.encode_deep(outcome.report)`. Both fail on a tree of more than 256 levels.
 
@@ -57,7 +57,7 @@ A million figures take about a second, and some 600 MB, however deep the tree is
 
 ## What it doesn't protect against
 - **A narrow range.** A sensitive figure always has another possible value, but may have only one. Two blanks that add up to 1 are each 0 or 1.
-- **A reader who knows more than the tree,** such as your rules, or another report on the same people. If only counts from 1 to 4 are sensitive, two blanks that add up to 2 are probably 1 and 1.
+- **A reader who knows more than the tree,** such as your rules, or another report on the same people. Knowing your rules can be enough to work a figure out exactly. With those in the example above, a total of 8 over `0`, `*` and `*` can only have come from 4 and 4. And if everyone knows that a group is empty, make it `:must_show`, or it may be chosen as a cover that hides nothing.
 
 ## What's proved
 Call a report *acceptable* if it has your tree's names, shape and counts, withholds each figure that your test calls sensitive, shows each that you call `:must_show`, and gives no sensitive figure away.
