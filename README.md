@@ -53,7 +53,7 @@ demo/main.stet is a longer program, which also handles a refusal.
 
 Read JSON with `json.decode_strict<Figure>(text)`. A plain `json.decode` skips a misspelled `parts`, and so silently takes that total for a group. Write it with `json.encode_deep(outcome.report)`. Both fail on a tree of more than 256 levels.
 
-A million figures take about a second, and some 600 MB, however deep the tree is. Text is another matter, since a line grows with its figure's depth.
+A million figures take about a second, and some 600 MB, even in a tree of 100,000 levels. Text is another matter, since a line grows with its figure's depth.
 
 ## What it doesn't protect against
 - **A narrow range.** A sensitive figure always has another possible value, but may have only one. Two blanks that add up to 1 are each 0 or 1.
