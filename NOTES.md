@@ -1,33 +1,22 @@
 # Notes
 
 ## Open questions
-- **Is one other possible value enough?** SPEC.md asks only that a sensitive figure could have a
-  different value, so that's all that is promised. Two blanks that add up to 1 are each known to be
-  0 or 1. A wider range would need more blanks, and a way to say how wide.
-- **What does the reader know?** "Everything published" is taken to mean the names, the shape of the
-  tree and the figures that are shown. A reader who also knows the sensitivity test and the costs
-  can sometimes work a figure out exactly. With the rules in README.md's example, a total of 8 over
-  0, * and * can only have come from 4 and 4, since the 0 would have been the cheaper cover for a
-  lone sensitive figure. Rule 6 below is about what the tree holds, and not about that. Stopping such
-  a reader would take more blanks than the cheapest, and so would end rule 5.
-- **Whom does a refusal name?** "Names them" could mean the figures that must be shown or the
-  sensitive ones. A refusal lists both.
-- **May a refusal's message name a sensitive figure?** It does if that figure is also `:must_show`,
-  since SPEC.md says to name such figures. Even when it names only others, they point to what's
-  exposed. So README.md says to keep the message private, but a `main` that doesn't catch the
-  refusal logs it. The alternative is a message that only counts, with the names left in the lists.
-- **Should text tell apart siblings with the same name?** It doesn't, so the account can say that
-  `All / A` would give away `All / A`, and a refusal's message is as vague. The values have each
-  place's `row`. The alternatives are to print the row too, or to refuse such a tree.
+- **May ranges and limits have a call and types of their own?** They do, in the module `ranges`. A
+  program that matches every case of `BadFigure` or `Reason`, or every field of `Impossible`, would
+  stop compiling if those grew. So a bad range is a `ranges.BadFigure`, and a program that takes up
+  the new rules has to catch that and `ranges.Impossible`.
 
 ## What must always hold
 1. Nobody can work out a sensitive figure: another table of nonnegative whole numbers fits
-   everything that's published, and gives it a different value.
+   everything that's published, keeps any known limits that I gave, and gives it a different value.
+   If I gave it a range, one such table gives it low or less, and one gives it high or more.
 2. Every figure that's published is the one that I passed in, under the same name, in the same place.
 3. A figure that I said must be shown is never withheld.
 4. I'm refused only when no choice of blanks would do, and then I'm told which figures are to blame.
-5. No cheaper choice of blanks would have been safe.
-6. The publishable tree doesn't say which blanks are the sensitive ones, or what any blank holds.
+5. Without ranges or limits, no cheaper choice of blanks would have been safe. With them, no blank is
+   needless, and I get the blanks that I'd get without them if those protect everything.
+6. The publishable tree doesn't say which blanks are the sensitive ones, or what any blank holds, and
+   it holds nothing of my ranges or limits.
 7. The private account has a true reason for every blank.
 
 ## Other rules
@@ -39,9 +28,15 @@
 - A figure that's both sensitive and `:must_show` makes protection impossible. Neither rule wins.
 - Each rule is asked once about each figure, parts before their total, and never about a figure that's
   negative or doesn't add up. The first such figure in that order is the one reported.
+- Ranges and limits are asked for in that order too, but only once every count has passed. So a bad
+  count is reported before any bad range or limits. A figure's range is checked before its limits.
+- A figure's least and greatest values can be beyond an Int, so they're i128s.
 - The same input always gives the same blanks. Between equally good siblings, the first is withheld.
 - A refusal blames the nearest figures that give something away. If those are allowed to be blank,
   the next call may blame others beyond them.
+- With ranges or limits, the blame has nothing to spare: without any one of the blamed, the rest
+  would leave fewer figures exposed. A figure that must be shown is never blamed for its limits,
+  which tell a reader nothing more.
 - A refusal's message names the figures to blame and says how many are exposed. It has none of the
-  tree's counts.
+  tree's counts, ranges or limits.
 - No depth is refused, but a tree of many tens of thousands of levels can overflow the stack.
