@@ -1,6 +1,7 @@
 // Small trees for tests, whose names say what the rules make of them. A figure is sensitive if its
 // name has a ?, and must be shown if it has a !. Any other costs its count.
 
+import ./cells { Cell, Limits, Range }
 import ./figures { Figure }
 import ./nodes { Cost, Node }
 
@@ -16,4 +17,14 @@ pub fn marked_cost(figure: Figure) -> Cost {
 
 pub fn judged(root: Figure) -> Node {
   nodes.judge(root, (figure, _) => is_marked(figure), (figure, _) => marked_cost(figure))
+}
+
+// Gives every sensitive figure the same range, and looks each figure's limits up by its name.
+pub fn asked(root: Figure, range: Range? = none, known: [(Str, Limits)] = []) -> Cell {
+  cells.ask(
+    root,
+    judged(root),
+    (_, _) => range,
+    (figure, _) => known.first_where(entry => entry.0 == figure.name)?.1 else Limits {},
+  )
 }
