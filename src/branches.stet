@@ -57,6 +57,12 @@ fn Need.confined_to(self, room: Room) -> Need? {
   if room.has(Room { up: need.up.amount, down: need.down.amount }) { need } else { none }
 }
 
+fn Need.is_at_most(self, other: Need) -> Bool {
+  @up.amount <= other.up.amount
+    and @down.amount <= other.down.amount
+    and @either.amount <= max(other.either.amount, max(other.up.amount, other.down.amount))
+}
+
 // One branch, or several branches of the same sum taken together.
 pub type Branch { pub readonly room: Room, need: Need }
 
@@ -68,6 +74,15 @@ pub fn Branch.beside(self, other: Branch) -> Branch {
     room: @room.plus(other.room),
     need: @need.helped_by(other.room).and_also(other.need.helped_by(@room)),
   }
+}
+
+// It has all the room that the other has, and needs no more.
+pub fn Branch.is_as_good_as(self, other: Branch) -> Bool {
+  @room.has(other.room) and @need.is_at_most(other.need)
+}
+
+pub fn Branch.ignoring_room_beyond(self, room: Room) -> Branch {
+  Branch { room: @room.within(room), need: @need }
 }
 
 // Returns the row of a sensitive figure that the branch can't protect by itself.

@@ -26,6 +26,10 @@ pub fn Room.within(self, other: Room) -> Room {
   Room { up: min(@up, other.up), down: min(@down, other.down) }
 }
 
+pub fn Room.or_more(self, other: Room) -> Room {
+  Room { up: max(@up, other.up), down: max(@down, other.down) }
+}
+
 pub fn Room.has(self, other: Room) -> Bool { @up >= other.up and @down >= other.down }
 
 pub fn Room.reversed(self) -> Room { Room { up: @down, down: @up } }

@@ -1,0 +1,180 @@
+// Finds a cheap set of blanks that protects every range.
+//
+// Covering a range with siblings is a knapsack problem, so finding the very cheapest could take far
+// too long. This works from the groups upward, and takes in a total's parts one at a time. At each
+// step it keeps the drafts that no cheaper one is as good as. If those are few, that's exact. If
+// there are too many, it keeps a sample.
+
+import ./branches { Branch, no_branch, open_end }
+import ./cells { Cell }
+import ./rooms { Room, no_room }
+
+// How many drafts are kept at each step. Time grows with up to the cube of this.
+const usual_width = 16
+
+// A set of blanks is a row, or the union of two earlier sets. So drafts share what they agree on.
+type Blanks = row(Size) | union(Size, Size)
+
+// One choice of blanks for a branch. Its blanks are those of up to two of the search's `sets`.
+data Draft { cost: i128, branch: Branch, blanks: Size? = none, more_blanks: Size? = none }
+
+type Search {
+  width: Int,
+  // By row, the most room that a sensitive figure at or under that figure could need it to have.
+  reach: List<Room>,
+  sets: List<Blanks> = [],
+}
+
+// Returns whether each row is blank. There has to be some choice that protects everything.
+pub fn cheap_blanks(root: Cell, width: Int = usual_width) -> List<Bool> {
+  require width >= 4
+
+  var search = Search { width, reach: List.filled(root.rows(), no_room) }
+  search.find_reach(root)
+  cheapest = search.drafts_for(root, wanted: no_room).first() else panic("some choice is safe")
+
+  var is_blank = List.filled(search.reach.size, false), pending = List<Size>()
+  if cheapest.blanks is some(set) { pending.push(set) }
+  while pending.pop() is some(set) {
+    match search.sets[set] {
+      :row(row) => is_blank[row] = true
+      :union(first, second) => pending.extend([first, second])
+    }
+  }
+
+  is_blank
+}
+
+fn own_reach(cell: Cell) -> Room {
+  if not cell.is_sensitive { return no_room }
+  rooms.room_for_range(cell) else Room { up: 1, down: 1 }
+}
+
+fn widest_room(cell: Cell) -> Room {
+  if cell.cost == :must_show { no_room } else { rooms.room_of(cell) }
+}
+
+fn Search.find_reach(edit self, cell: Cell) {
+  for part in cell.parts { @find_reach(part) }
+  @reach[cell.place.row] = own_reach(cell).or_more(@reach_of_parts(cell)).within(widest_room(cell))
+}
+
+fn Search.reach_of_parts(self, cell: Cell) -> Room {
+  var reach = no_room
+  for part in cell.parts { reach = reach.or_more(@reach[part.place.row]) }
+  reach
+}
+
+// Returns the drafts for a figure and all under it, cheapest first. The rest of the tree has no use
+// for more room than `wanted`, so drafts aren't told apart by that.
+fn Search.drafts_for(edit self, cell: Cell, wanted: Room) -> List<Draft> {
+  wanted_of_parts = wanted.within(widest_room(cell))
+    .or_more(own_reach(cell))
+    .or_more(@reach_of_parts(cell).reversed())
+
+  var parts = List<List<Draft>>()
+  for part in cell.parts { parts.push(@drafts_for(part, wanted_of_parts)) }
+  parts.sort_by(drafts => turn_of(drafts))
+
+  var under: List<Draft> = [
+    Draft { cost: 0, branch: if parts.is_empty() { open_end } else { no_branch } },
+  ]
+  for drafts in parts { under = @best_of(pairs_of(under, drafts), wanted_of_parts) }
+  @best_of(@topped(under, cell), wanted)
+}
+
+// Parts that need room go first, and then those whose room is the best value. So the draft that
+// withholds all that it can, which is always kept, makes the greedy choice in a wide total.
+fn turn_of(drafts: [Draft]) -> (Bool, F64) {
+  (cheapest, roomiest) = (drafts[0], drafts[drafts.size - 1])
+  room = roomiest.branch.room.up + roomiest.branch.room.down
+  price = if room == 0 { 0.0 } else { F64(roomiest.cost - cheapest.cost) / F64(room) }
+  (cheapest.branch.needy_row() is none, price)
+}
+
+// The order here has a tie go to the draft that withholds the earlier part.
+fn pairs_of(earlier: [Draft], later: [Draft]) -> List<Draft> {
+  var pairs = List<Draft>()
+  for second in later {
+    for first in earlier {
+      pairs.push(Draft {
+        cost: first.cost + second.cost,
+        branch: first.branch.beside(second.branch),
+        blanks: first.blanks,
+        more_blanks: second.blanks,
+      })
+    }
+  }
+
+  pairs
+}
+
+// Puts the figure itself above each draft of its parts, both shown and blank.
+fn Search.topped(edit self, under: [Draft], cell: Cell) -> List<Draft> {
+  var drafts = List<Draft>()
+  for draft in under {
+    branch = draft.branch.up_through(cell, is_blank: false) else continue
+    drafts.push(Draft { ..draft, branch })
+  }
+
+  :points(points) = cell.cost else return drafts
+  own = @add_set(:row(cell.place.row))
+  for draft in under {
+    branch = draft.branch.up_through(cell, is_blank: true) else continue
+    drafts.push(Draft { cost: draft.cost + points, branch, blanks: draft.blanks, more_blanks: own })
+  }
+
+  drafts
+}
+
+// Returns the drafts that are worth keeping, cheapest first, each with its blanks in one set.
+fn Search.best_of(edit self, take drafts: List<Draft>, wanted: Room) -> List<Draft> {
+  drafts.sort_by(draft => draft.cost)
+
+  var unbeaten = List<Draft>()
+  for draft in drafts {
+    branch = draft.branch.ignoring_room_beyond(wanted)
+    if unbeaten.find_last_where(rival => rival.branch.is_as_good_as(branch)) is not none {
+      continue
+    }
+
+    while unbeaten.last() is some(rival)
+        and rival.cost == draft.cost
+        and branch.is_as_good_as(rival.branch) {
+      _ = unbeaten.pop()
+    }
+
+    unbeaten.push(Draft { ..draft, branch })
+  }
+
+  var kept = List<Draft>()
+  for draft in sample_of(unbeaten, @width) {
+    blanks = if draft.blanks is some(first) and draft.more_blanks is some(second) {
+      @add_set(:union(first, second))
+    } else {
+      draft.blanks else draft.more_blanks
+    }
+
+    kept.push(Draft { cost: draft.cost, branch: draft.branch, blanks })
+  }
+
+  kept
+}
+
+// Picks evenly from the cheapest to the dearest, and adds the cheapest that needs nothing. The
+// dearest is as good as withholding everything, so keeping it means that the search can't fail.
+fn sample_of(take drafts: List<Draft>, width: Int) -> List<Draft> {
+  if drafts.size <= width { return drafts }
+
+  var picks = List.filled_by(width - 1, pick => pick * (drafts.size - 1) / (width - 2))
+  if drafts.find_where(draft => draft.branch.needy_row() is none) is some(at) {
+    picks.push_unique(at)
+  }
+
+  picks.sorted().map(at => drafts[at])
+}
+
+fn Search.add_set(edit self, blanks: Blanks) -> Size {
+  @sets.push(blanks)
+  @sets.size - 1
+}
