@@ -7,7 +7,7 @@
 
 import ./branches { Branch, no_branch, open_end }
 import ./cells { Cell }
-import ./rooms { Room, no_room }
+import ./rooms { Room, no_room, widest_room }
 
 // How many drafts are kept at each step. Time grows with up to the cube of this.
 const usual_width = 16
@@ -48,10 +48,6 @@ pub fn cheap_blanks(root: Cell, width: Int = usual_width) -> List<Bool> {
 fn own_reach(cell: Cell) -> Room {
   if not cell.is_sensitive { return no_room }
   rooms.room_for_range(cell) else Room { up: 1, down: 1 }
-}
-
-fn widest_room(cell: Cell) -> Room {
-  if cell.cost == :must_show { no_room } else { rooms.room_of(cell) }
 }
 
 fn Search.find_reach(edit self, cell: Cell) {

@@ -22,6 +22,11 @@ pub fn Room.plus(self, other: Room) -> Room {
   Room { up: min(@up + other.up, unlimited), down: min(@down + other.down, unlimited) }
 }
 
+// What's left of this room once the other has been used.
+pub fn Room.beyond(self, other: Room) -> Room {
+  Room { up: max(@up - other.up, 0), down: max(@down - other.down, 0) }
+}
+
 pub fn Room.within(self, other: Room) -> Room {
   Room { up: min(@up, other.up), down: min(@down, other.down) }
 }
@@ -40,6 +45,14 @@ pub fn room_of(cell: Cell) -> Room {
     up: if cell.limits.at_most is some(most) { most - cell.count } else { unlimited },
     down: cell.count - (cell.limits.at_least else 0),
   }
+}
+
+// The room that it would have if a reader didn't.
+pub fn room_without_limits(cell: Cell) -> Room { Room { up: unlimited, down: cell.count } }
+
+// The room that a figure has if it's withheld whenever it may be.
+pub fn widest_room(cell: Cell) -> Room {
+  if cell.cost == :must_show { no_room } else { room_of(cell) }
 }
 
 // The room that a figure's range asks for. It's none if the range doesn't go beyond the count, and

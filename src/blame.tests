@@ -1,0 +1,58 @@
+import ./cells { Limits, Range }
+import ./figures { Figure }
+import ./readings
+import ./samples { asked, group, total }
+
+fn refusal(root: Figure, range: Range?, known: [(Str, Limits)] = []) -> Impossible {
+  cell = asked(root, range, known)
+  report = readings.report_with(root, cell, List.filled(cell.rows(), true))
+  explain(cell, readings.exposed_in(cell, readings.read_report(cell, report)))
+}
+
+fn last_names(places: [Place]) -> Text { places.map(place => place.names()[place.depth]).join(" ") }
+
+fn verdict(root: Figure, range: Range?, known: [(Str, Limits)] = []) -> Text {
+  found = refusal(root, range, known)
+  "{last_names(found.must_show)} [{last_names(found.known_limits)}] => {last_names(found.exposed)}"
+}
+
+test "a sensitive figure that must be shown is blamed alone, and not for its limits" {
+  root = total("all!", [total("a?!", [group("b!", 2)]), group("c!", 9)])
+  expect verdict(root, none, [("a?!", Limits { at_least: 2, at_most: 2 })]) == "a?! [] => a?!"
+}
+
+test "the nearest figures are blamed, above a sensitive one and beside it" {
+  team = total("team!", [group("a?", 2), total("b!", [group("c!", 7), group("d!", 0)])])
+  expect verdict(total("all!", [team, group("e!", 9)]), none) == "team! b! [] => a?"
+}
+
+test "a total that's below the range is blamed alone" {
+  root = total("all!", [group("a?", 2), group("b!", 2), group("c!", 1)])
+  expect verdict(root, Range { low: 0, high: 6 }) == "all! [] => a?"
+}
+
+test "a shown figure and a known limit can share the blame" {
+  root = total("all!", [group("a?", 2), group("b", 9), group("c", 1)])
+  known = [("b", Limits { at_least: 8 }), ("c", Limits { at_most: 5 })]
+  expect verdict(root, Range { low: 1, high: 5 }, known) == "all! [b] => a?"
+}
+
+test "without a range, limits can block one way each" {
+  root = total("all!", [group("a?", 1), group("b", 9)])
+  known = [("a?", Limits { at_least: 1 }), ("b", Limits { at_least: 9 })]
+  expect verdict(root, none, known) == "all! [a? b] => a?"
+}
+
+test "a figure isn't blamed if the blame for another exposed figure makes it needless" {
+  root = total("all!", [group("a?", 2), total("b!", [group("c?", 1), group("d!", 0)])])
+  expect verdict(root, Range { low: 0, high: 4 }) == "all! [] => a? c?"
+}
+
+test "the message names both kinds to blame, whatever the numbers are" (small: u32, large: u32) {
+  root = total("all!", [group("a?", small), group("b", Int(large) + 1)])
+  range = Range { low: small, high: Int(small) + 1 }
+  expect "{refusal(root, range, [("b", Limits { at_least: Int(large) + 1 })])}"
+    == "can't protect 1 sensitive figure while showing all!; and given the limits of all! / b"
+  expect "{refusal(root, range, [("a?", Limits { at_most: small })])}"
+    == "can't protect 1 sensitive figure given the limits of all! / a?"
+}
