@@ -1,0 +1,141 @@
+import ./src/samples { group, total }
+
+// The rules of the ticket's cases. Figures are picked out by their names.
+data Rules {
+  range: Range? = none,
+  known: List<(Text, Limits)> = [],
+  must_show: List<Text> = ["All"],
+  only_sensitive: Text? = none,
+}
+
+fn outcome_of(root: Figure, rules: Rules) -> Outcome {
+  protect(
+    root,
+    (figure, _) => if rules.only_sensitive is some(name) {
+      figure.name == name
+    } else {
+      0 < figure.count < 5
+    },
+    (figure, _) => if rules.must_show.has(figure.name) {
+      :must_show
+    } else {
+      :points(figure.count)
+    },
+    range: (_, _) => rules.range,
+    known: (figure, _) => rules.known.first_where(entry => entry.0 == figure.name)?.1
+      else Limits {},
+  )
+}
+
+fn name_of(place: Place) -> Text { place.names()[place.depth] }
+
+// Lists the blanks, each with its bounds or the figure that it covers, and then their cost.
+fn verdict(root: Figure, rules: Rules) -> Text {
+  outcome = outcome_of(root, rules) catch Impossible(refusal) {
+    return "exposed {refusal.exposed.map(name_of).join(" ")}, shown [{refusal.must_show.map(name_of).join(" ")}], known [{refusal.known_limits.map(name_of).join(" ")}]"
+  }
+
+  blanks = outcome.account.blanks().map(blank => match blank.reason {
+    :sensitive(Bounds { least, greatest }) =>
+      "{name_of(blank.place)} {least}..{greatest.map(n => "{n}") else ""}"
+    :covers(place) => "{name_of(blank.place)} for {name_of(place)}"
+  })
+
+  "{blanks.join(", ")} = {outcome.account.total_cost}"
+}
+
+fn all_of(counts: [Int]) -> Figure {
+  total("All", List.filled_by(counts.size, at => group("ABCD"[at..at + 1], counts[at])))
+}
+
+fn between(low: Int, high: Int) -> Range { Range { low, high } }
+
+test "a wider range takes another blank, and a narrow one takes the usual ones" {
+  root = all_of([1, 2, 6, 40])
+  expect verdict(root, Rules { range: between(1, 5) }) == "A 0..9, B 0..9, C for A = 9"
+  expect verdict(root, Rules { range: between(1, 3) }) == "A 0..3, B 0..3 = 3"
+}
+
+test "an empty group is no cover for a figure that's known not to be empty" {
+  root = all_of([1, 0, 20])
+  expect verdict(root, Rules {}) == "A 0..1, B for A = 1"
+  known: List<(Text, Limits)> = [("A", Limits { at_least: 1 }), ("C", Limits { at_least: 1 })]
+  expect verdict(root, Rules { known }) == "A 1..20, C for A = 21"
+}
+
+test "a range can take several covers, and is refused if they aren't enough" {
+  root = all_of([1, 2, 2, 30])
+  rules = Rules { must_show: ["All", "D"], only_sensitive: "A" }
+  expect verdict(root, Rules { ..rules, range: between(1, 5) }) == "A 0..5, B for A, C for A = 5"
+  expect verdict(root, Rules { ..rules, range: between(1, 6) })
+    == "exposed A, shown [All D], known []"
+}
+
+test "a range that's wider than its total reaches into another" {
+  root = total("All", [
+    total("Sales", [group("North", 3), group("South", 4)]),
+    total("Support", [group("Phone", 50), group("Chat", 10)]),
+  ])
+
+  expect verdict(root, Rules { range: between(0, 10) })
+    == "Sales for North, North 0..17, South 0..17, Support for North, Chat for North = 84"
+}
+
+test "a cover's known limits can rule it out" {
+  rules = Rules { range: between(1, 5), known: [("B", Limits { at_most: 7 })] }
+  expect verdict(all_of([4, 6, 20]), rules) == "A 0..24, C for A = 24"
+}
+
+test "a figure's own limits can rule out its range" {
+  rules = Rules { range: between(1, 5), known: [("A", Limits { at_most: 4 })] }
+  expect verdict(all_of([2, 30]), rules) == "exposed A, shown [], known [A]"
+}
+
+test "under a blank grand total, a figure has no greatest value" {
+  rules = Rules { range: between(0, each(1_000_000_000_000, Int.max_value())), must_show: ["B"] }
+  expect verdict(all_of([2, 10]), rules) == "All for A, A 0.. = 14"
+  expect outcome_of(all_of([2, 10]), rules).account.private_text() == """
+    All (12) would leave All / A unprotected if it were shown
+    All / A (2) is sensitive: it could be 0 or more, and has no greatest value
+    """
+}
+
+test "a bad range or bad limits fail as a bad figure, and name it" {
+  root = all_of([2, 30])
+  expect outcome_of(root, Rules { range: between(each(3, -1), 5) }) fails BadFigure.bad_range(
+    Place { row: 1, .. }
+  )
+  limits = each(Limits { at_least: 31 }, Limits { at_most: 29 })
+  expect outcome_of(root, Rules { known: [("B", limits)] }) fails BadFigure.bad_limits(Place {
+    row: 2,
+    ..,
+  })
+}
+
+fn complaint(root: Figure) -> Text {
+  _ = outcome_of(root, Rules { range: between(3, 5) }) catch e { return "{e}" }
+  "none"
+}
+
+test "a bad count is reported as it always was, and before a bad range" {
+  expect complaint(all_of([2, -1])) == "All / B is negative"
+  expect complaint(Figure { ..all_of([2, 30]), count: 31 }) == "All isn't the sum of its parts"
+}
+
+test "either rule can be left out" {
+  root = all_of([1, 0, 20])
+  with_range = protect(
+    root,
+    (figure, _) => figure.name == "A",
+    (figure, _) => :points(figure.count),
+    range: (_, _) => between(0, 2),
+  )
+  with_limits = protect(
+    root,
+    (figure, _) => figure.name == "A",
+    (figure, _) => :points(figure.count),
+    known: (figure, _) => Limits { at_least: min(figure.count, 1) },
+  )
+  expect "{with_range.report}" == "All: 21\n  A: *\n  B: 0\n  C: *"
+  expect with_limits.report == with_range.report
+}
