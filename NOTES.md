@@ -1,10 +1,10 @@
 # Notes
 
 ## Open questions
-- **May ranges and limits have a call and types of their own?** They do, in the module `ranges`. A
-  program that matches every case of `BadFigure` or `Reason`, or every field of `Impossible`, would
-  stop compiling if those grew. So a bad range is a `ranges.BadFigure`, and a program that takes up
-  the new rules has to catch that and `ranges.Impossible`.
+- **May ranges and limits have a call and types of their own?** They do, in the module
+  `uncertainty`. A program that matches every case of `BadFigure` or `Reason`, or every field of
+  `Impossible`, would stop compiling if those grew. So a bad range is a `uncertainty.BadFigure`, and
+  a program that takes up the new rules has to catch that and `uncertainty.Impossible`.
 
 ## What must always hold
 1. Nobody can work out a sensitive figure: another table of nonnegative whole numbers fits
