@@ -3,6 +3,7 @@ import smallcounts { Place }
 import uncertainty { Impossible, Outcome }
 import ./model { bit, has }
 import ./range_model { Survey }
+import ./reader { Sheet }
 
 type Answer = usual_blanks | other_blanks | refused
 
@@ -75,5 +76,24 @@ test "random trees with ranges and limits agree with the model" (seed: u64) {
     seen.add(check_against_model(range_model.random_survey(edit rng)))
     tried += 1
     expect tried < 1000
+  }
+}
+
+test "the reader, which checks larger trees, exposes just what this model does" (seed: u64) {
+  var rng = random.new(seed)
+  for _ in 0..4 {
+    survey = range_model.random_survey(edit rng)
+    var sheet = Sheet.of(survey.world.figure(0), _ => false, _ => :points(1))
+    for at, edit line in sheet.lines {
+      line.is_sensitive = survey.world.rows[at].is_sensitive
+      line.range = survey.ranges[at]
+      line.limits = survey.limits[at]
+    }
+
+    all = survey.world.everything()
+    for shown in 0..=all {
+      exposed = sheet.exposed_by(row => has(shown, row)).sum(row => bit(row))
+      expect exposed == survey.exposed_by(shown, all)
+    }
   }
 }

@@ -1,5 +1,7 @@
 import random
 import ./audit { Mix }
+import ./range_audit { Spread }
+import ./reader { Sheet }
 
 test "on trees too large for the model, every reason and every blame is true" (seed: u64) {
   var rng = random.new(seed), protected = 0, refused = 0
@@ -13,6 +15,31 @@ test "on trees too large for the model, every reason and every blame is true" (s
     size = 1 + rng.below(120)
     root = audit.random_tree(edit rng, size, mix)
     if audit.check_random_tree(root, sample_size: size) { protected += 1 } else { refused += 1 }
+  }
+
+  expect protected > 0 and refused > 0
+}
+
+test "and so are the bounds, reasons and blame for ranges and limits" (seed: u64) {
+  var rng = random.new(seed), protected = 0, refused = 0
+  for _ in 0..60 {
+    mix = Mix {
+      sensitive: [3, 10, 40][rng.below(3)],
+      must_show: [0, 0, 10, 50][rng.below(4)],
+      empty: [0, 50, 90][rng.below(3)],
+    }
+
+    spread = Spread {
+      ranges: [0, 50, 100][rng.below(3)],
+      limits: [0, 5, 30, 90][rng.below(4)],
+      reach: 1 << rng.below(1 << rng.below(6)),
+    }
+
+    size = 1 + rng.below(120)
+    root = audit.random_tree(edit rng, size, mix)
+    var sheet = Sheet.of(root, audit.is_marked, audit.marked_cost)
+    range_audit.add_rules(edit rng, edit sheet, spread)
+    if range_audit.check(root, sheet, sample_size: size) { protected += 1 } else { refused += 1 }
   }
 
   expect protected > 0 and refused > 0

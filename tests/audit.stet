@@ -4,13 +4,13 @@ import random
 import smallcounts { Cost, Figure, Impossible, Move, Outcome, Place, Report }
 import ./reader { Sheet }
 
-fn insist(is_true: Bool, complaint: Str) {
+pub fn insist(is_true: Bool, complaint: Str) {
   if not is_true { panic("{complaint}") }
 }
 
-fn rows_of(places: [Place]) -> List<Int> { places.map(place => Int(place.row)) }
+pub fn rows_of(places: [Place]) -> List<Int> { places.map(place => Int(place.row)) }
 
-fn add_counts(report: Report, edit counts: List<Int?>) {
+pub fn add_counts(report: Report, edit counts: List<Int?>) {
   counts.push(report.count)
   for part in report.parts { add_counts(part, edit counts) }
 }
@@ -158,9 +158,9 @@ pub fn random_tree(edit rng: random.Rng, size: Int, mix: Mix) -> Figure {
   Figure.total(name, parts)
 }
 
-fn is_marked(figure: Figure) -> Bool { figure.name == "?" }
+pub fn is_marked(figure: Figure) -> Bool { figure.name == "?" }
 
-fn marked_cost(figure: Figure) -> Cost {
+pub fn marked_cost(figure: Figure) -> Cost {
   if figure.name == "!" { return :must_show }
   if figure.name.to_int() is some(points) and points >= 0 { :points(points) } else { :points(1) }
 }

@@ -1,0 +1,117 @@
+// Has the reader check an answer that was given for ranges and limits, and panics at anything
+// that's untrue. Checking that a blank is needed, or that a figure plays a part, takes a reading of
+// the whole tree. So that's only done for about `sample_size` of them. The rest is checked in full.
+
+import random
+import smallcounts { Figure, Report }
+import uncertainty { Impossible, Limits, Outcome, Range }
+import ./audit { insist, rows_of }
+import ./reader { Sheet }
+
+// How often, in a hundred, a figure has a range and each kind of limit, and how far those reach.
+pub data Spread { ranges: Int, limits: Int, reach: Int }
+
+pub fn add_rules(edit rng: random.Rng, edit sheet: Sheet, spread: Spread) {
+  for edit line in sheet.lines {
+    if line.is_sensitive and rng.below(100) < spread.ranges {
+      line.range = around(edit rng, line.count, spread.reach)
+    }
+
+    known = around(edit rng, line.count, 3 * spread.reach)
+    if rng.below(100) < spread.limits { line.limits.at_least = known.low }
+    if rng.below(100) < spread.limits { line.limits.at_most = known.high }
+  }
+}
+
+fn around(edit rng: random.Rng, count: Int, reach: Int) -> Range {
+  Range { low: max(count - rng.below(reach + 1), 0), high: count + rng.below(reach + 1) }
+}
+
+// Takes each rule's answers from the sheet.
+pub fn protect(root: Figure, sheet: Sheet) -> Outcome {
+  uncertainty.protect(
+    root,
+    (_, place) => sheet.lines[place.row].is_sensitive,
+    (_, place) => sheet.lines[place.row].cost,
+    range: (_, place) => sheet.lines[place.row].range,
+    known: (_, place) => sheet.lines[place.row].limits,
+  )
+}
+
+pub fn shown_in(report: Report) -> List<Bool> {
+  var counts = List<Int?>()
+  audit.add_counts(report, edit counts)
+  counts.map(count => count is not none)
+}
+
+fn sample_of<T: Copy + Owned>(items: [T], sample_size: Int) -> List<T> {
+  items.chunks(max(items.size.ceil_div(sample_size), 1)).map(chunk => chunk[0])
+}
+
+pub fn check_outcome(sheet: Sheet, outcome: Outcome, sample_size: Int) {
+  is_shown = shown_in(outcome.report)
+  insist(sheet.exposed_by(row => is_shown[row]).is_empty(), "a sensitive figure is exposed")
+
+  blank_rows = List.filled_by(is_shown.size, row => row).filter(row => not is_shown[row])
+  blanks = outcome.account.blanks()
+  insist(blanks.map(blank => Int(blank.place.row)) == blank_rows, "the account lists other rows")
+
+  spans = sheet.spans(row => is_shown[row])
+  var covers = List<(Int, Int)>()
+  for blank in blanks {
+    (line, span) = (sheet.lines[blank.place.row], spans[blank.place.row])
+    insist(blank.count == line.count and line.cost != :must_show, "a blank is wrong")
+    insist((blank.reason is :sensitive(_)) == line.is_sensitive, "a reason is of the wrong kind")
+    match blank.reason {
+      :covers(place) => covers.push((blank.place.row, place.row))
+      :sensitive(bounds) => {
+        greatest: i128? = if span.most < reader.unlimited / 2 { span.most } else { none }
+        insist(bounds.least == span.least and bounds.greatest == greatest, "bounds are wrong")
+      }
+    }
+  }
+
+  for (row, covered) in sample_of(covers, sample_size) {
+    exposed = sheet.exposed_by(other => other == row or is_shown[other])
+    insist(exposed.has(covered), "a blank doesn't cover the figure that it names")
+  }
+}
+
+pub fn check_refusal(sheet: Sheet, refusal: Impossible, sample_size: Int) {
+  exposed = rows_of(refusal.exposed)
+  insist(not exposed.is_empty(), "a refusal has nothing exposed")
+  insist(
+    exposed == sheet.exposed_by(row => sheet.lines[row].cost == :must_show),
+    "other figures are exposed",
+  )
+
+  (shown, known) = (rows_of(refusal.must_show), rows_of(refusal.known_limits))
+  insist(shown.all(row => sheet.lines[row].cost == :must_show), "a figure needn't be shown")
+  insist(exposed == exposed_by(sheet, shown, known), "those blamed don't give it all away")
+
+  for row in sample_of(shown, sample_size) + sample_of(known, sample_size) {
+    without =
+      exposed_by(sheet, shown.filter(other => other != row), known.filter(other => other != row))
+    insist(without != exposed, "a figure is blamed, and plays no part")
+  }
+}
+
+// What's exposed by just these shown figures, and just these figures' limits.
+fn exposed_by(sheet: Sheet, shown: [Int], known: [Int]) -> List<Int> {
+  var partial = copy sheet, is_shown = List.filled(sheet.lines.size, false)
+  for edit line in partial.lines { line.limits = Limits {} }
+  for row in known { partial.lines[row].limits = sheet.lines[row].limits }
+  for row in shown { is_shown[row] = true }
+  partial.exposed_by(row => is_shown[row])
+}
+
+// Protects a tree and checks the answer. Returns false if it was refused.
+pub fn check(root: Figure, sheet: Sheet, sample_size: Int) -> Bool {
+  outcome = protect(root, sheet) catch Impossible(refusal) {
+    check_refusal(sheet, refusal, sample_size)
+    return false
+  }
+
+  check_outcome(sheet, outcome, sample_size)
+  true
+}
