@@ -1,0 +1,110 @@
+// Measures what the blanks for ranges and limits cost, against the cheapest of every choice. It
+// leaves out trees for which the usual blanks are safe, since those are known to be the cheapest.
+
+import random
+import smallcounts { Cost, Figure }
+import uncertainty { Impossible }
+import ../tests/range_audit { Spread }
+import ../tests/reader { Sheet }
+
+const trees = 5000
+const allowed_excess = 0.1
+
+type Costs = all_one | counts
+
+// allow(may-not-terminate): each part is smaller than its total.
+fn survey(edit rng: random.Rng, size: Int) -> Figure {
+  if size == 1 {
+    return Figure.group("group", rng.below([5, 12, 60][rng.below(3)]))
+  }
+
+  largest_part = (size - 1).ceil_div(1 + rng.below(5))
+  var parts = List<Figure>(), left = size - 1
+  while left > 0 {
+    part_size = min(left, 1 + rng.below(largest_part))
+    parts.push(survey(edit rng, part_size))
+    left -= part_size
+  }
+
+  Figure.total("total", parts)
+}
+
+fn random_rules(edit rng: random.Rng, root: Figure, costs: Costs) -> Sheet {
+  var sheet = Sheet.of(
+    root,
+    figure => 0 < figure.count < 5,
+    figure => :points(if costs == :counts { figure.count } else { 1 }),
+  )
+
+  if rng.below(4) > 0 { sheet.lines[0].cost = :must_show }
+  range_audit.add_rules(edit rng, edit sheet, Spread {
+    ranges: [0, 70, 100, 100][rng.below(4)],
+    limits: [0, 20, 50][rng.below(3)],
+    reach: [4, 10, 30, 100][rng.below(4)],
+  })
+
+  sheet
+}
+
+fn usual_blanks_are_safe(root: Figure, sheet: Sheet) -> Bool {
+  usual = smallcounts.protect(
+    root,
+    (_, place) => sheet.lines[place.row].is_sensitive,
+    (_, place) => sheet.lines[place.row].cost,
+  )
+
+  is_shown = range_audit.shown_in(usual.report)
+  sheet.exposed_by(row => is_shown[row]).is_empty()
+}
+
+// Tries every choice of blanks from this row on, as long as it's cheaper than the best so far.
+// allow(may-not-terminate): `row` counts up to the number of rows.
+fn try_choices(sheet: Sheet, edit is_shown: List<Bool>, row: Int, spent: Int, edit best: Int) {
+  if spent >= best { return }
+  line = sheet.lines.get(row) else {
+    if sheet.exposed_by(at => is_shown[at]).is_empty() { best = spent }
+    return
+  }
+
+  is_shown[row] = true
+  if not line.is_sensitive { try_choices(sheet, edit is_shown, row + 1, spent, edit best) }
+
+  is_shown[row] = false
+  if line.cost is :points(points) {
+    try_choices(sheet, edit is_shown, row + 1, spent + points, edit best)
+  }
+}
+
+// Returns how much more than the cheapest the blanks cost, as a share of that, for each tree.
+// allow(may-not-terminate): the seed is fixed, and many of its trees are kept.
+fn excesses(costs: Costs) -> List<F64> {
+  var rng = random.new(1), found = List<F64>()
+  while found.size < trees {
+    root = survey(edit rng, 5 + rng.below(14))
+    sheet = random_rules(edit rng, root, costs)
+    outcome = range_audit.protect(root, sheet) catch Impossible(_) { continue }
+    if usual_blanks_are_safe(root, sheet) { continue }
+
+    var is_shown = List.filled(sheet.lines.size, true), cheapest = Int.max_value()
+    try_choices(sheet, edit is_shown, row: 0, spent: 0, edit cheapest)
+    found.push(F64(outcome.account.total_cost - cheapest) / F64(cheapest))
+  }
+
+  found
+}
+
+fn percent(share: F64) -> Text { "{(100.0 * share).to_fixed(3)}%" }
+
+fn main() {
+  for costs in Costs.all {
+    found = excesses(costs)
+    mean = found.sum() / F64(trees)
+    worst = found.max() else panic("some trees were measured")
+    Console.print(
+      "{costs.name}: {found.count(excess => excess == 0.0)} of {trees} are the cheapest"
+    )
+    Console.print("  the excess is {percent(mean)} on average, and {percent(worst)} at worst")
+    if mean > allowed_excess { panic("the blanks cost too much") }
+    if found.any(excess => excess < 0.0) { panic("the blanks are cheaper than any safe choice") }
+  }
+}
