@@ -4,6 +4,7 @@
 import ./smallcounts { Cost, Figure, Outcome, Place, Report }
 import ./src/safety
 import ./src/soundness
+import ./uncertainty { Limits, Range }
 
 // What the rules say of one figure at one place.
 pub data Ruling { figure: Figure, place: Place, is_sensitive: Bool, cost: Cost }
@@ -36,6 +37,49 @@ pub fn protect_both(
   }
 
   one = protect_by_lookup(first, first_rulings).report
+  other = protect_by_lookup(second, second_rulings).report
+  proof if safety.differ_only_in_blanks(first, one, second, other) {
+    soundness.blanks_look_alike(first, one, second, other)
+  }
+
+  (one, other)
+}
+
+// What the two further rules of `uncertainty.protect` say of one figure at one place.
+pub data RangeRuling { figure: Figure, place: Place, range: Range?, limits: Limits }
+
+pub fn protect_ranges_by_lookup(
+  root: Figure,
+  rulings: [Ruling],
+  further: [RangeRuling],
+) -> uncertainty.Outcome {
+  uncertainty.protect(
+    root,
+    (figure, place) => ruling_on(rulings, figure, place)?.is_sensitive else false,
+    (figure, place) => ruling_on(rulings, figure, place)?.cost else :must_show,
+    range: (figure, place) => range_ruling_on(further, figure, place)?.range,
+    known: (figure, place) => range_ruling_on(further, figure, place)?.limits else Limits {},
+  )
+}
+
+fn range_ruling_on(rulings: [RangeRuling], figure: Figure, place: Place) -> read RangeRuling? {
+  rulings.first_where(ruling => ruling.figure == figure and ruling.place == place)
+}
+
+// Nor does a report hold anything of the ranges or the limits. It's the same as any other with
+// those names, shown counts and blanks, even one that was made without them.
+pub fn protect_with_and_without_ranges(
+  first: Figure,
+  first_rulings: [Ruling],
+  further: [RangeRuling],
+  second: Figure,
+  second_rulings: [Ruling],
+) -> (Report, Report) {
+  claim if succeeds and safety.differ_only_in_blanks(first, result.0, second, result.1) {
+    identical(result.0, result.1)
+  }
+
+  one = protect_ranges_by_lookup(first, first_rulings, further).report
   other = protect_by_lookup(second, second_rulings).report
   proof if safety.differ_only_in_blanks(first, one, second, other) {
     soundness.blanks_look_alike(first, one, second, other)

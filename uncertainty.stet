@@ -11,9 +11,12 @@ import ./src/blame
 import ./src/cells { Cell }
 import ./src/nodes { Node }
 import ./src/range_accounts
+import ./src/range_safety
 import ./src/readings
+import ./src/safety
 import ./src/search
 import ./src/trimming
+import ./src/verdicts
 
 pub type Range = cells.Range
 pub type Limits = cells.Limits
@@ -39,17 +42,47 @@ pub fn protect(
   range: fn(Figure, Place) -> Range? = no_range,
   known: fn(Figure, Place) -> Limits = no_limits,
 ) -> Outcome fails BadFigure | Impossible {
+  // In the claims below, `answers` is just what the rules say of each figure, at its true place.
+  claim if root.is_consistent() {
+    last nodes.judge returned node
+      and node.stands_for(root)
+      and node.is_top_of(root)
+      and node.records(root, is_sensitive, cost)
+      and if cells.are_good(root, node, range, known) {
+        last cells.ask returned answers
+          and answers.stands_for(root)
+          and answers.records(root, node, range, known)
+      }
+  }
+
+  claim (fails BadFigure)
+    == not (root.is_consistent()
+      and last nodes.judge returned node
+      and cells.are_good(root, node, range, known))
+
+  // The report is acceptable. If any report is, the tree isn't refused.
+  claim if succeeds { safety.is_faithful(root, result.report) }
+  claim if succeeds {
+    last cells.ask returned answers and range_safety.is_acceptable(root, answers, result.report)
+  }
+
+  claim if last cells.ask returned answers {
+    every rival: Report {
+      if range_safety.is_acceptable(root, answers, rival) { succeeds }
+    }
+  }
+
   judged = nodes.judge(root, is_sensitive, cost) catch e { fail cells.widened(e) }
   answers = cells.ask(root, judged, range, known)
 
-  // A blank never exposes anything, so no choice does better than withholding all that may be.
-  exposed = exposed_with(root, answers, List.filled(answers.rows(), true))
+  exposed = always_exposed(root, answers)
   if not exposed.is_empty() { fail blame.explain(answers, exposed) }
 
   trimmed = trimming.trim(answers, safe_blanks(root, judged, answers))
   report = readings.report_with(root, answers, trimmed.is_blank)
 
   // The search isn't proved, so nothing is returned until a reader has tried it.
+  proof verdicts.faithful_is_truthful(root, answers, report)
   reading = readings.read_report(answers, report)
   if not readings.exposed_in(answers, reading).is_empty() { panic("the search's blanks are safe") }
 
@@ -61,14 +94,34 @@ pub fn no_range(_figure: Figure, _place: Place) -> Range? { none }
 
 pub fn no_limits(_figure: Figure, _place: Place) -> Limits { Limits {} }
 
+// A blank never exposes anything, so no choice does better than withholding all that may be.
+fn always_exposed(root: Figure, answers: Cell) -> List<Place> {
+  proved require root.is_consistent(), answers.stands_for(root)
+  claim every rival: Report {
+    if range_safety.is_acceptable(root, answers, rival) { result.is_empty() }
+  }
+
+  fullest = readings.report_with(root, answers, List.filled(answers.rows(), true))
+  proof verdicts.faithful_is_truthful(root, answers, fullest)
+  prove every rival: Report {
+    if range_safety.is_acceptable(root, answers, rival) {
+      range_safety.protects_all(answers, fullest)
+    }
+  } by {
+    verdicts.fullest_protects_most(root, answers, fullest, rival)
+  }
+
+  exposed_by(fullest, answers)
+}
+
 // Prefers the blanks that `smallcounts.protect` would choose. If they're safe, none are cheaper.
 fn safe_blanks(root: Figure, judged: Node, answers: Cell) -> List<Bool> {
   pattern = search.cheapest_pattern(judged) else panic("ranges and limits only make it harder")
   usual = pattern.blanks_by_row()
-  if exposed_with(root, answers, usual).is_empty() { usual } else { beam.cheap_blanks(answers) }
+  report = readings.report_with(root, answers, usual)
+  if exposed_by(report, answers).is_empty() { usual } else { beam.cheap_blanks(answers) }
 }
 
-fn exposed_with(root: Figure, answers: Cell, is_blank: [Bool]) -> List<Place> {
-  report = readings.report_with(root, answers, is_blank)
+fn exposed_by(report: Report, answers: Cell) -> List<Place> {
   readings.exposed_in(answers, readings.read_report(answers, report))
 }

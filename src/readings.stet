@@ -2,9 +2,14 @@
 // that fits a report and keeps the known limits.
 
 import ./cells { Cell }
+import ./exactness { span_of, spans_of }
 import ./figures { Figure }
 import ./places { Place }
+import ./range_safety
 import ../reports { Report }
+import ./safety
+import ./spans
+import ./verdicts { clears, is_truthful }
 
 // A figure could be any whole number within its bounds. `greatest` is none if it has no greatest.
 // Limits can add up to more than an Int holds.
@@ -15,6 +20,12 @@ pub data Reading { bounds: Bounds, parts: List<Reading> }
 
 // Withholds the figures whose rows are marked, unless they must be shown.
 pub fn report_with(figure: Figure, cell: Cell, is_marked: [Bool]) -> Report {
+  claim safety.is_faithful(figure, result)
+  claim if cell.stands_for(figure) { range_safety.shows_what_it_must(cell, result) }
+  claim if cell.stands_for(figure) and every mark in is_marked { mark } {
+    verdicts.is_fullest(cell, result)
+  }
+
   var parts = List<Report>()
   for at, part in figure.parts { parts.push(report_with(part, cell.parts[at], is_marked)) }
 
@@ -23,12 +34,20 @@ pub fn report_with(figure: Figure, cell: Cell, is_marked: [Bool]) -> Report {
 }
 
 pub fn read_report(cell: Cell, report: Report) -> Reading {
+  claim if is_truthful(cell, report) {
+    clears(result, cell) == range_safety.protects_all(cell, report)
+  }
+
   below = from_below(cell, report)
-  narrowed(below, below.bounds)
+  reading = narrowed(below, below.bounds)
+  proof if is_truthful(cell, report) { verdicts.judges_all(reading, below, cell, report) }
+  reading
 }
 
 // What each figure could be, going only by itself and what's under it.
 fn from_below(cell: Cell, report: Report) -> Reading {
+  claim if is_truthful(cell, report) { exactness.is_from_below(result, cell, report) }
+
   var parts = List<Reading>()
   for at, part in cell.parts { parts.push(from_below(part, report.parts[at])) }
 
@@ -43,6 +62,8 @@ fn from_below(cell: Cell, report: Report) -> Reading {
 
 // Given a figure's final bounds, finds those under it. Each part is its total less its siblings.
 fn narrowed(below: Reading, bounds: Bounds) -> Reading {
+  claim result.bounds == bounds and exactness.is_narrowed(result, below)
+
   sum = sum_of(below.parts)
   var parts = List<Reading>()
   for part in below.parts {
@@ -74,6 +95,10 @@ fn lower(first: i128?, second: i128?) -> i128? {
 data Sum { least: i128, greatest: i128, unbounded: Int }
 
 fn sum_of(parts: [Reading]) -> Sum {
+  claim result.least == spans.least_sum(spans_of(parts))
+  claim result.greatest == spans.greatest_sum(spans_of(parts))
+  claim result.unbounded == spans.unbounded(spans_of(parts))
+
   var sum = Sum { least: 0, greatest: 0, unbounded: 0 }
   for part in parts {
     sum.least += part.bounds.least
@@ -101,12 +126,17 @@ fn Sum.bounds(self) -> Bounds {
 
 // Returns the sensitive figures that aren't protected, in the order of the tree's rows.
 pub fn exposed_in(cell: Cell, reading: Reading) -> List<Place> {
+  claim result.is_empty() == clears(reading, cell)
+
   var exposed = List<Place>()
   add_exposed(edit exposed, cell, reading)
   exposed
 }
 
 fn add_exposed(edit exposed: List<Place>, cell: Cell, reading: Reading) {
+  claim exposed.size >= old exposed.size
+  claim (exposed.size == old exposed.size) == clears(reading, cell)
+
   if cell.is_sensitive and not reading.bounds.protect(cell) { exposed.push(cell.place) }
   for at, part in cell.parts { add_exposed(edit exposed, part, reading.parts[at]) }
 }

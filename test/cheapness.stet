@@ -49,8 +49,8 @@ fn random_rules(edit rng: random.Rng, root: Figure, costs: Costs) -> Sheet {
 fn usual_blanks_are_safe(root: Figure, sheet: Sheet) -> Bool {
   usual = smallcounts.protect(
     root,
-    (_, place) => sheet.lines[place.row].is_sensitive,
-    (_, place) => sheet.lines[place.row].cost,
+    (_, place) => sheet.line_at(place).is_sensitive,
+    (_, place) => sheet.line_at(place).cost,
   )
 
   is_shown = range_audit.shown_in(usual.report)

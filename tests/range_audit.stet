@@ -31,10 +31,10 @@ fn around(edit rng: random.Rng, count: Int, reach: Int) -> Range {
 pub fn protect(root: Figure, sheet: Sheet) -> Outcome {
   uncertainty.protect(
     root,
-    (_, place) => sheet.lines[place.row].is_sensitive,
-    (_, place) => sheet.lines[place.row].cost,
-    range: (_, place) => sheet.lines[place.row].range,
-    known: (_, place) => sheet.lines[place.row].limits,
+    (_, place) => sheet.line_at(place).is_sensitive,
+    (_, place) => sheet.line_at(place).cost,
+    range: (_, place) => sheet.line_at(place).range,
+    known: (_, place) => sheet.line_at(place).limits,
   )
 }
 

@@ -1,7 +1,7 @@
 // A reader who attacks a report by working out the least and the most that each figure could be. It
 // knows nothing about routes or regions, and unlike the model it can read a tree of any size.
 
-import smallcounts { Cost, Figure }
+import smallcounts { Cost, Figure, Place }
 import uncertainty { Limits, Range }
 
 // A figure, whose row is its position in a Sheet. Those under it are the rows before `end`.
@@ -44,6 +44,13 @@ fn Sheet.add(
 
   for part in figure.parts { @add(part, row, is_sensitive, cost) }
   @lines[row].end = @lines.size
+}
+
+// For rules to look their answers up by. The claims on `protect` are proved for the rules that a
+// script passes, and those need an answer for any place, even one that's not in the tree.
+pub fn Sheet.line_at(self, place: Place) -> Line {
+  @lines.get(place.row)
+    else Line { total: none, end: 0, count: 0, is_sensitive: false, cost: :must_show }
 }
 
 pub fn Sheet.is_group(self, row: Int) -> Bool { @lines[row].end == row + 1 }
