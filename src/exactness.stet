@@ -75,6 +75,7 @@ pub proof fn is_within_below(below: Reading, cell: Cell, report: Report, table: 
     is_within_below(below.parts[at], cell.parts[at], report.parts[at], table.parts[at])
   }
 
+  // Each part is within its bounds, so their total is within the sum of those.
   spans.sum_is_within(spans_of(below.parts), counts_of(table.parts))
 }
 
@@ -92,7 +93,6 @@ proof fn part_is_within(
   claim span_of(reading.parts[at].bounds).has(table.parts[at].count)
 
   is_within_below(below, cell, report, table)
-  prove safety.fits(table.parts[at], report.parts[at])
   spans.sum_is_within(
     spans_of(below.parts).with_item_at(at, just(0)),
     counts_of(table.parts).with_item_at(at, 0),

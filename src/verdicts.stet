@@ -113,7 +113,6 @@ proof fn judges_one(reading: Reading, below: Reading, root: Cell, report: Report
   is_bounded(reading, below, root, report, path)
   truth_is_possible(root, report)
   truth_has_the_count(root, path)
-  prove span.has(cell.count)
 
   if is_wide_enough(span, cell) {
     top = span.greatest else max(cell.count + 1, cell.range?.high else 0)
