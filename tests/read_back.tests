@@ -4,6 +4,7 @@
 import json
 import random
 import smallcounts { BadFigure, Figure, Impossible, Outcome, Place, Report }
+import uncertainty { Limits, Range }
 
 const plain_pieces: List<Text> = ["a", "a", "é", "N/A", "7", "*"]
 const punctuation: List<Text> = [" ", "  ", ": ", ";", "; ", "/", " / ", "\"", "\\", "\\n"]
@@ -133,6 +134,72 @@ test "reports, accounts and refusals read back as what they hold" (seed: u64, ex
     }
 
     check_outcome(outcome)
+    protected += 1
+  }
+
+  expect protected > 0 and refused > 0
+}
+
+fn check_range_account(account: uncertainty.Account) {
+  lines = read_lines(account.private_text())
+  expect lines.size == max(account.blanks().size, 1)
+  for at, blank in account.blanks() {
+    reason = lines[at].strip_prefix("{blank.place} ({blank.count}) ") else panic("a line is wrong")
+    match blank.reason {
+      :covers(place) => {
+        named = reason.trim_prefix("would leave ").trim_suffix(" unprotected if it were shown")
+        expect read_place(named) == place.names()
+      }
+      :sensitive(bounds) => {
+        numbers = reason.words().filter_map(word => word.to_int()).map(number => i128(number))
+        expect numbers.first() == bounds.least and numbers.get(1) == bounds.greatest
+        expect reason.ends_with("no greatest value") == (bounds.greatest is none)
+      }
+    }
+  }
+}
+
+fn check_range_refusal(refusal: uncertainty.Impossible) {
+  [message] = read_lines("{refusal}") else panic("a message is one line")
+  opening =
+    "can't protect {refusal.exposed.size.with_noun("sensitive figure", "sensitive figures")} "
+  causes = message.trim_prefix(opening)
+  lists: List<Text> = if causes.strip_prefix("while showing ") is some(rest) {
+    split_outside_quotes(rest, "; and given the limits of ")
+  } else {
+    ["", causes.trim_prefix("given the limits of ")]
+  }
+
+  expect causes.starts_with("while showing ") == not refusal.must_show.is_empty()
+  expect lists.size == if refusal.known_limits.is_empty() { 1 } else { 2 }
+  for at, places in [refusal.must_show, refusal.known_limits] {
+    if places.is_empty() { continue }
+    expect split_outside_quotes(lists[at], "; ").map(place => read_place(place))
+      == places.map(place => place.names())
+  }
+}
+
+test "so do the accounts and refusals for ranges and limits" (seed: u64, extra: Text) {
+  var rng = random.new(seed), protected = 0, refused = 0
+  for _ in 0..60 {
+    root = random_tree(edit rng, levels: 4, extra)
+    period = 2 + rng.below(12)
+    is_strict = rng.below(2) == 0
+    outcome = uncertainty.protect(
+      root,
+      (_, place) => place.row % period == 1,
+      (_, place) => if is_strict and place.row % 2 == 0 { :must_show } else { :points(1) },
+      range: (figure, _) => Range { low: figure.count / 2, high: 2 * figure.count },
+      known: (figure, _) => Limits {
+        at_least: if is_strict { figure.count - figure.count % 1000 } else { none },
+      },
+    ) catch uncertainty.Impossible(refusal) {
+      check_range_refusal(refusal)
+      refused += 1
+      continue
+    }
+
+    check_range_account(outcome.account)
     protected += 1
   }
 
