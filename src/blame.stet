@@ -25,16 +25,13 @@ Impossible is Shown {
     claim never panics
     claim terminates
 
-    var causes = List<Text>()
-    if not @must_show.is_empty() { causes.push("while showing {listed(@must_show)}") }
-    if not @known_limits.is_empty() { causes.push("given the limits of {listed(@known_limits)}") }
-
+    // Each figure has its own label, since a name could imitate a heading between two lists.
+    causes = @must_show.map(place => "{place} must be shown")
+      + @known_limits.map(place => "{place} has known limits")
     exposed = @exposed.size.with_noun("sensitive figure", "sensitive figures")
-    "can't protect {exposed} {causes.join("; and ")}"
+    "can't protect {exposed}: {causes.join("; ")}"
   }
 }
-
-fn listed(places: [Place]) -> Text { places.map(place => "{place}").join("; ") }
 
 // A branch (see rooms.stet), or several of the same sum. Each goal is a room that would protect one
 // of its exposed figures, if the rest of the sum let the branch move that far.

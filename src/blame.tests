@@ -52,7 +52,14 @@ test "the message names both kinds to blame, whatever the numbers are" (small: u
   root = total("all!", [group("a?", small), group("b", Int(large) + 1)])
   range = Range { low: small, high: Int(small) + 1 }
   expect "{refusal(root, range, [("b", Limits { at_least: Int(large) + 1 })])}"
-    == "can't protect 1 sensitive figure while showing all!; and given the limits of all! / b"
+    == "can't protect 1 sensitive figure: all! must be shown; all! / b has known limits"
   expect "{refusal(root, range, [("a?", Limits { at_most: small })])}"
-    == "can't protect 1 sensitive figure given the limits of all! / a?"
+    == "can't protect 1 sensitive figure: all! / a? has known limits"
+}
+
+test "a name can't move a figure from one kind of blame to the other" {
+  root = total("and given the limits of all!", [group("a?", 1), group("b!; c has known limits", 9)])
+  expect "{refusal(root, none)}"
+    == "can't protect 1 sensitive figure: and given the limits of all! must be shown; "
+      + `and given the limits of all! / "b!; c has known limits" must be shown`
 }

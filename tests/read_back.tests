@@ -161,22 +161,13 @@ fn check_range_account(account: uncertainty.Account) {
 
 fn check_range_refusal(refusal: uncertainty.Impossible) {
   [message] = read_lines("{refusal}") else panic("a message is one line")
-  opening =
-    "can't protect {refusal.exposed.size.with_noun("sensitive figure", "sensitive figures")} "
-  causes = message.trim_prefix(opening)
-  lists: List<Text> = if causes.strip_prefix("while showing ") is some(rest) {
-    split_outside_quotes(rest, "; and given the limits of ")
-  } else {
-    ["", causes.trim_prefix("given the limits of ")]
-  }
-
-  expect causes.starts_with("while showing ") == not refusal.must_show.is_empty()
-  expect lists.size == if refusal.known_limits.is_empty() { 1 } else { 2 }
-  for at, places in [refusal.must_show, refusal.known_limits] {
-    if places.is_empty() { continue }
-    expect split_outside_quotes(lists[at], "; ").map(place => read_place(place))
-      == places.map(place => place.names())
-  }
+  blamed = message.cut_text(": ").1 else panic("a refusal blames something")
+  causes = split_outside_quotes(blamed, "; ")
+  shown = causes.filter_map(cause => cause.strip_suffix(" must be shown").map(read_place))
+  known = causes.filter_map(cause => cause.strip_suffix(" has known limits").map(read_place))
+  expect shown == refusal.must_show.map(place => place.names())
+  expect known == refusal.known_limits.map(place => place.names())
+  expect causes.size == shown.size + known.size
 }
 
 test "so do the accounts and refusals for ranges and limits" (seed: u64, extra: Text) {
