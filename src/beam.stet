@@ -33,13 +33,20 @@ pub fn cheap_blanks(root: Cell, width: Int = usual_width) -> List<Bool> {
   var search = Search { width, reach: List.filled(root.rows(), no_room) }
   search.find_reach(root)
   cheapest = search.drafts_for(root, wanted: no_room).first() else panic("some choice is safe")
+  search.rows_in(cheapest.blanks)
+}
 
-  var is_blank = List.filled(search.reach.size, false), pending = List<Size>()
-  if cheapest.blanks is some(set) { pending.push(set) }
-  while pending.pop() is some(set) {
-    match search.sets[set] {
+fn Search.rows_in(self, blanks: Size?) -> List<Bool> {
+  var is_blank = List.filled(@reach.size, false), is_included = List.filled(@sets.size, false)
+  if blanks is some(at) { is_included[at] = true }
+  for at, set in reverse @sets {
+    if not is_included[at] { continue }
+    match set {
       :row(row) => is_blank[row] = true
-      :union(first, second) => pending.extend([first, second])
+      :union(first, second) => {
+        is_included[first] = true
+        is_included[second] = true
+      }
     }
   }
 
