@@ -32,6 +32,7 @@
   count is reported before any bad range or limits. A figure's range is checked before its limits.
 - A figure's least and greatest values can be beyond an Int, so they're i128s.
 - The same input always gives the same blanks. Between equally good siblings, the first is withheld.
+  With ranges or limits, a later one that could be further from its count may be withheld instead.
 - A refusal blames the nearest figures that give something away. If those are allowed to be blank,
   the next call may blame others beyond them.
 - With ranges or limits, the blame has nothing to spare: without any one of the blamed, the rest

@@ -1,5 +1,5 @@
 # smallcounts
-Chooses which figures to withhold from a tree of totals, so that a sensitive one can't be worked out by adding and subtracting the rest. You give it the counts, a test of what's sensitive, and the cost of withholding each figure. It returns the cheapest safe tree to publish, and a separate private account of why each blank is there.
+Chooses which figures to withhold from a tree of totals, so that a sensitive one can't be worked out by adding and subtracting the rest. You give it the counts, a test of what's sensitive, and the cost of withholding each figure. It returns the cheapest safe tree to publish, and a separate private account of why each blank is there. You can also keep each sensitive figure uncertain [over a range](#ranges-and-known-limits), against a reader who already knows something.
 
 Add it to your project with `stet add PATH/TO/THIS/FOLDER local/smallcounts`.
 
@@ -55,11 +55,77 @@ Read JSON with `json.decode_strict<Figure>(text)`. A plain `json.decode` skips a
 
 A million figures take about a second, and some 600 MB, even in a tree of 100,000 levels. Text is another matter, since a line grows with its figure's depth.
 
+## Ranges and known limits
+`smallcounts.protect` leaves each sensitive figure one other possible value, against a reader who knows only the tree. To ask for more, call `uncertainty.protect`. It takes two more rules, and you can leave either out.
+
+```stet
+import local/smallcounts { Figure }
+import local/smallcounts/uncertainty { Limits, Range }
+
+fn main() {
+  staff = Figure.total("All staff", [
+    Figure.group("Legal", 1),
+    Figure.group("Press", 2),
+    Figure.group("Interns", 0),
+    Figure.group("Sales", 6),
+    Figure.group("Support", 40),
+  ])
+
+  outcome = uncertainty.protect(
+    staff,
+    is_sensitive: (figure, _) => 0 < figure.count < 5,
+    cost: (figure, place) => if place.depth == 0 { :must_show } else { :points(figure.count) },
+    // Nobody can prove that a small group is under 5, or that it's over 1.
+    range: (_, _) => Range { low: 1, high: 5 },
+    // Everybody knows which groups are empty.
+    known: (figure, _) => if figure.count == 0 { Limits { at_most: 0 } } else { Limits { at_least: 1 } },
+  )
+
+  Console.print("{outcome.report}")
+}
+```
+```text
+All staff: 49
+  Legal: *
+  Press: *
+  Interns: 0
+  Sales: *
+  Support: 40
+```
+Without those two rules Sales would be shown, and a reader could tell that Legal and Press add up to 3. The private text is:
+```text
+All staff / Legal (1) is sensitive: it could be 1 to 7
+All staff / Press (2) is sensitive: it could be 1 to 7
+All staff / Sales (6) would leave All staff / Legal unprotected if it were shown
+```
+
+A table now *fits* only if it also keeps every known limit. A sensitive figure is *protected* if some fitting table gives it a different value and, where it has a range, one gives it `low` or less and one gives it `high` or more. Each figure is judged separately.
+
+`Figure`, `Place`, `Cost` and `Report` are the same as above. The rest are the module's own, so **catch `uncertainty.Impossible` and `uncertainty.BadFigure`,** and not those of `smallcounts`.
+
+| In `uncertainty` | What it is |
+|-|-|
+| `Range` | A `low` and a `high`. The rule `range` is asked only about sensitive figures, and may answer `none`. |
+| `Limits` | What a reader knows of a figure: `at_least`, `at_most`, both, or `Limits {}` for neither. The rule `known` is asked about every figure. |
+| `Account` | As above, but `:sensitive(bounds)` has the figure's `least` and `greatest` values in any fitting table. `greatest` is none if there isn't one. `:covers(place)` names a sensitive figure that showing this one would leave unprotected. |
+| `BadFigure` | As above, or else a `:bad_range(place)` or `:bad_limits(place)`, which has a negative end or leaves out the true count. |
+| `Impossible` | No choice of blanks protects everything. `exposed` lists the sensitive figures that can't be protected. `must_show` and `known_limits` list the two kinds to blame, which together are enough to cause it, with none to spare. The message has no counts, ranges or limits, but it names the blamed, so keep it private. |
+
+**The blanks may not be the very cheapest.** But none is needless, and if those that `smallcounts.protect` would choose already protect everything, you get those. test/cheapness.stet measures the other cases against every possible choice, on random trees of 5 to 18 figures:
+
+| Costs | Trees | Got the cheapest | Cost above the cheapest, on average | At worst |
+|-|-|-|-|-|
+| All 1 | 5,000 | 5,000 | 0% | 0% |
+| Equal to the counts | 5,000 | 4,991 | 0.002% | 2.5% |
+
+Surveys of 100,000 figures took up to half a second, with totals of up to 100,000 parts and ranges as wide as the grand total. A million figures took 2 to 7 seconds, and up to 900 MB. The stack overflows somewhere between 50,000 and 100,000 levels.
+
 ## What it doesn't protect against
-- **A narrow range.** A sensitive figure always has another possible value, but may have only one. Two blanks that add up to 1 are each 0 or 1.
-- **A reader who knows more than the tree,** such as your rules, or another report on the same people. Knowing your rules can be enough to work a figure out exactly. With those in the example above, a total of 8 over `0`, `*` and `*` can only have come from 4 and 4. And if everyone knows that a group is empty, make it `:must_show`, or it may be chosen as a cover that hides nothing.
+- **A narrow range,** unless you give a wider one. A sensitive figure always has another possible value, but may have only one. Two blanks that add up to 1 are each 0 or 1.
+- **A reader who knows more than the tree** and any limits that you gave, such as your rules, or another report on the same people. Knowing your rules can be enough to work a figure out exactly. With those in the first example, a total of 8 over `0`, `*` and `*` can only have come from 4 and 4. And if everyone knows that a group is empty, give that as a known limit or make it `:must_show`, or it may be chosen as a cover that hides nothing.
 
 ## What's proved
+### Of `smallcounts.protect`
 Call a report *acceptable* if it has your tree's names, shape and counts, withholds each figure that your test calls sensitive, shows each that you call `:must_show`, and gives no sensitive figure away.
 
 - **Your rules' answers are the ones that count,** each for its own figure and with that figure's true row, depth and names.
@@ -72,18 +138,30 @@ Call a report *acceptable* if it has your tree's names, shape and counts, withho
 
 The exact wording is in the claims on `protect`, src/safety.stet and proved.stet. The proofs are checked for rules that look up any answer by figure and place. For a rule that changes something as it answers, it's only tested that its answers are the ones used.
 
-`stet add` still warns of 2 calls of `panic` and 19 guards, since it counts without reading the claims. Nine of the guards are on the stack's depth, and one `panic` is the limit of 2^56. The claims rule out the rest, and `stet prove deps` checks them in your project.
+`stet add` warns of 9 calls of `panic` and 98 guards, since it counts both modules, without reading the claims. Only 2 and 19 of those are in `smallcounts`. Nine of these guards are on the stack's depth, and one `panic` is the limit of 2^56. The claims rule out the rest of them, and `stet prove deps` checks them in your project.
+
+### Of `uncertainty.protect`
+Here a report is *acceptable* if it has your tree's names, shape and counts, shows each figure that you call `:must_show`, and protects every sensitive figure over its whole range, against a reader who knows your limits.
+
+- **All four rules' answers are the ones that count,** each for its own figure and place.
+- **Any report that you get is acceptable.** The search for blanks isn't proved, so protection is checked on every call, by a reader that's proved to be exact. If the search were wrong, the call would panic.
+- **You're refused only when you have to be.** `BadFigure` comes exactly when a count, a total, a range or a limit is bad. Otherwise `Impossible` comes only when no report would be acceptable.
+- **A report holds nothing of your ranges or limits,** beyond where its blanks are. It equals any report from `smallcounts.protect` that has the same names, shape, blanks and shown counts.
+
+The exact wording is in uncertainty.stet, src/range_safety.stet and proved.stet. These claims are about calls that return or fail. That every call ends without a panic is only tested.
 
 ## What's only tested
 - **The account** lists every blank, with its count and a true reason.
 - **A refusal** lists every exposed figure. The figures that it blames are enough to expose them, and each of those plays a part.
+- **With ranges or limits,** the account's bounds and total cost are right, no blank is needless, you get the usual blanks when they're enough, and otherwise they're near the cheapest.
 
-Two independent checks cover those:
+Independent checks cover those, and test/cheapness.stet measures the cost:
 
 | Check | Trees |
 |-|-|
 | A model that tries every choice of blanks against every table of small numbers. It also checks that the choice is the cheapest, and that refusals are needed | Random ones of up to ten figures, and every shape of up to four |
-| A reader who works out each figure's range, and is itself compared with the model | Random ones of up to 120 figures. In test/large.stet, trees of 200,000 to a million figures and of a thousand levels, where it checks every reason, but only that a sample of the blamed figures play a part |
+| The same kind of model, for ranges and limits. It doesn't check that the choice is the cheapest | Random ones of up to ten figures |
+| A reader who works out each figure's range, and is itself compared with the model | Random ones of up to 120 figures. In test/large.stet, trees of 200,000 to a million figures and of a thousand levels, where it checks every reason, but only that a sample of the blamed figures play a part. In test/large_ranges.stet, surveys of 100,000 figures, where it also checks only a sample of the covers |
 
 The proofs are about values, and **printing them is only tested.** On random trees with misleading names, a report's text and JSON read back as that report, and the places in an account or a failure as those places.
 
@@ -91,6 +169,6 @@ These are tested by example:
 - What JSON is refused.
 - Neither text nor JSON says which blanks are sensitive or what they hold.
 - Which figure a `BadFigure` names, the order in which your rules are asked, and how ties are broken.
-- A refusal's message has none of the tree's counts.
+- A refusal's message has none of the tree's counts, ranges or limits.
 - A tree of 100,000 levels takes about as long as a shallow one (test/deep.stet).
 - A program that prints or encodes the whole account doesn't compile, and one that imports the package can be released (test/importer.sh).

@@ -139,3 +139,31 @@ test "either rule can be left out" {
   expect "{with_range.report}" == "All: 21\n  A: *\n  B: 0\n  C: *"
   expect with_limits.report == with_range.report
 }
+
+test "the README's example" {
+  staff = total("All staff", [
+    group("Legal", 1),
+    group("Press", 2),
+    group("Interns", 0),
+    group("Sales", 6),
+    group("Support", 40),
+  ])
+  outcome = protect(
+    staff,
+    is_sensitive: (figure, _) => 0 < figure.count < 5,
+    cost: (figure, place) => if place.depth == 0 { :must_show } else { :points(figure.count) },
+    range: (_, _) => Range { low: 1, high: 5 },
+    known: (figure, _) => if figure.count == 0 {
+      Limits { at_most: 0 }
+    } else {
+      Limits { at_least: 1 }
+    },
+  )
+
+  expect outcome.report.parts.map(part => part.count) == [none, none, 0, none, 40]
+  expect outcome.account.private_text() == """
+    All staff / Legal (1) is sensitive: it could be 1 to 7
+    All staff / Press (2) is sensitive: it could be 1 to 7
+    All staff / Sales (6) would leave All staff / Legal unprotected if it were shown
+    """
+}
