@@ -1,16 +1,19 @@
 # Notes
 
 ## Open questions
-- **May ranges and limits have a call and types of their own?** They do, in the module
-  `uncertainty`. A program that matches every case of `BadFigure` or `Reason`, or every field of
-  `Impossible`, would stop compiling if those grew. So a bad range is a `uncertainty.BadFigure`, and
-  a program that takes up the new rules has to catch that and `uncertainty.Impossible`.
+- **Largest first, where does a withheld figure go?** After the shown parts of its total, in the
+  order that I gave, whatever it holds. The ticket says to list parts by count, but a blank that was
+  placed by its count would break rules 1 and 6. Between 7 and 7 it could only be 7. And in the
+  ticket's case 5, three blanks in falling order that add up to 9 would put E at 3 or less, though
+  its range reaches 5. All six cases come out as written. But a large withheld department is listed
+  below a small shown one, so readers shouldn't be told that the blanks are the smallest.
 
 ## What must always hold
 1. Nobody can work out a sensitive figure: another table of nonnegative whole numbers fits
    everything that's published, keeps any known limits that I gave, and gives it a different value.
    If I gave it a range, one such table gives it low or less, and one gives it high or more.
-2. Every figure that's published is the one that I passed in, under the same name, in the same place.
+2. Every figure that I gave appears exactly once, under its own total, and each one that's shown has
+   its own name and count. They're in the order that I gave, unless I ask for the largest first.
 3. A figure that I said must be shown is never withheld.
 4. I'm refused only when no choice of blanks would do, and then I'm told which figures are to blame.
 5. Without ranges or limits, no cheaper choice of blanks would have been safe. With them, no blank is
@@ -18,8 +21,12 @@
 6. The publishable tree doesn't say which blanks are the sensitive ones, or what any blank holds, and
    it holds nothing of my ranges or limits.
 7. The private account has a true reason for every blank.
+8. Asking for the largest first never changes which figures are withheld. My rules, the account and
+   any failure still speak of the tree as I gave it.
 
 ## Other rules
+- Largest first, the shown parts of each total go from the largest count to the smallest, and equal
+  ones keep the order that I gave. The parts of a withheld total are put in order too.
 - Sibling figures may have the same name. A place's `row` tells them apart.
 - In text, a name is written as a JSON string if it has a control character, a line separator or a
   direction mark, or starts with a quote, a space or an invisible character. In a place, as in the
