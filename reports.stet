@@ -23,6 +23,23 @@ internal fn publish(figure: Figure, pattern: Pattern) -> Report {
   Report { name: figure.name, count: if pattern.is_blank { none } else { figure.count }, parts }
 }
 
+// Lists the parts of each total from the largest count to the smallest, and then those that are
+// withheld. Equal counts keep their order, and so do blanks.
+//
+// This mustn't know what a blank holds. One that was listed between 7 and 7 could only be 7.
+pub fn Report.largest_first(self) -> Report {
+  var parts = List<Report>()
+  for part in @parts { parts.push(part.largest_first()) }
+  parts.sort_with(goes_above)
+  Report { name: @name, count: @count, parts }
+}
+
+fn goes_above(one: Report, other: Report) -> Bool {
+  count = one.count else return false
+  other_count = other.count else return true
+  count > other_count
+}
+
 // Prints a line for each figure, with its parts indented below it, and * for a blank.
 Report is Shown {
   fn text(self) -> Text {

@@ -1,0 +1,133 @@
+import json
+import smallcounts { Cost, Figure, Outcome, Place, Report }
+import uncertainty { Range }
+import ../src/samples { group, total }
+
+fn is_small(figure: Figure, _place: Place) -> Bool { 0 < figure.count < 5 }
+
+fn by_count(figure: Figure, place: Place) -> Cost {
+  if place.depth == 0 { :must_show } else { :points(figure.count) }
+}
+
+fn outcome_of(root: Figure) -> Outcome { smallcounts.protect(root, is_small, by_count) }
+
+fn all_of(counts: [Int], names: Str = "ABCDE") -> Figure {
+  total("All", List.filled_by(counts.size, at => group(names[at..at + 1], counts[at])))
+}
+
+fn listed(report: Report) -> Text { "{report}".lines()[1..].map(line => line.trim()).join(", ") }
+
+test "parts are listed from the largest to the smallest, but only if that's asked for" {
+  report = outcome_of(all_of([9, 40, 0, 12])).report
+  expect listed(report.largest_first()) == "B: 40, D: 12, A: 9, C: 0"
+  expect listed(report) == "A: 9, B: 40, C: 0, D: 12"
+}
+
+test "a figure takes its parts with it, in the text and in the JSON" {
+  report = outcome_of(total("All", [
+    total("Sales", [group("North", 6), group("South", 31)]),
+    total("Support", [group("Phone", 20), group("Chat", 9), group("Mail", 25)]),
+  ])).report.largest_first()
+
+  expect "{report}" == """
+    All: 91
+      Support: 54
+        Mail: 25
+        Phone: 20
+        Chat: 9
+      Sales: 37
+        South: 31
+        North: 6
+    """
+
+  expect json.encode_deep(report)
+    == `{"name":"All","count":91,"parts":[{"name":"Support","count":54,"parts":[`
+      + `{"name":"Mail","count":25,"parts":[]},{"name":"Phone","count":20,"parts":[]},`
+      + `{"name":"Chat","count":9,"parts":[]}]},{"name":"Sales","count":37,"parts":[`
+      + `{"name":"South","count":31,"parts":[]},{"name":"North","count":6,"parts":[]}]}]}`
+}
+
+test "equal counts keep their order" {
+  report = outcome_of(all_of([7, 20, 7, 20], names: "DBCA")).report
+  expect listed(report.largest_first()) == "B: 20, A: 20, D: 7, C: 7"
+}
+
+test "the account still speaks of the tree as it was given" {
+  outcome = outcome_of(total("All", [
+    total("Sales", [group("North", 31), group("South", 6), group("West", 2)]),
+    total("Support", [group("Phone", 20), group("Chat", 40)]),
+  ]))
+
+  expect "{outcome.report.largest_first()}" == """
+    All: 99
+      Support: 60
+        Chat: 40
+        Phone: 20
+      Sales: 39
+        North: 31
+        South: *
+        West: *
+    """
+
+  expect outcome.account.blanks().map(blank => "{blank.place} is row {blank.place.row}")
+    == ["All / Sales / South is row 3", "All / Sales / West is row 4"]
+  expect outcome.account.total_cost == 8
+}
+
+fn with_range(counts: [Int]) -> uncertainty.Outcome {
+  uncertainty.protect(all_of(counts), is_small, by_count, range: (_, _) => Range {
+    low: 1,
+    high: 5,
+  })
+}
+
+test "a report with ranges is ordered in the same way" {
+  outcome = with_range([25, 40, 6, 2, 1])
+  expect listed(outcome.report.largest_first()) == "B: 40, A: 25, C: *, D: *, E: *"
+  expect outcome.account.total_cost == 9
+}
+
+test "a group by itself is one line" {
+  expect "{outcome_of(group("All", 12)).report.largest_first()}" == "All: 12"
+}
+
+// If the three were listed by count, the last could be no more than 3, and its range reaches 5.
+test "blanks keep their order, whichever of them is the largest" {
+  counts: List<Int> = each([25, 40, 1, 2, 6], [25, 40, 2, 6, 1], [25, 40, 1, 6, 2])
+  expect listed(with_range(counts).report.largest_first()) == "B: 40, A: 25, C: *, D: *, E: *"
+}
+
+// If B were listed by its count, a reader would find it between 7 and 7, and work out D too.
+test "a blank's position doesn't say how it compares with the shown figures" {
+  hidden = each(0..=9)
+  outcome = smallcounts.protect(
+    all_of([7, hidden, 7, 9 - hidden, 0]),
+    (figure, _) => figure.name == "B",
+    (figure, _) => if "BD".contains(figure.name) { :points(1) } else { :must_show },
+  )
+
+  expect listed(outcome.report.largest_first()) == "A: 7, C: 7, E: 0, B: *, D: *"
+}
+
+test "a withheld total goes last however large it is, and its own parts are put in order" {
+  root = total("All", [
+    total("Legal", [group("Contracts", 3)]),
+    total("Sales", [group("South", 2), group("West", 12), group("North", 31)]),
+    group("Support", 9),
+  ])
+
+  outcome = smallcounts.protect(root, is_small, (figure, place) => {
+    if figure.name == "Support" { :must_show } else { by_count(figure, place) }
+  })
+
+  expect "{outcome.report.largest_first()}" == """
+    All: 57
+      Support: 9
+      Legal: *
+        Contracts: *
+      Sales: *
+        North: 31
+        West: 12
+        South: *
+    """
+}
