@@ -1,0 +1,60 @@
+// Puts surveys of 100,000 figures in order against the clock, from the widest to the deepest.
+
+import random
+import smallcounts { Figure, Report }
+
+const figures = 100_000
+const time_limit = 500ms
+
+// allow(may-not-terminate): there's one width fewer at each level.
+fn survey(edit rng: random.Rng, widths: [Size]) -> Figure {
+  width = widths.first() else return Figure.group("group", rng.below(1 << rng.below(20)))
+  Figure.total("total", List.filled_by(width, _ => survey(edit rng, widths[1..])))
+}
+
+// Each total has a group and then a larger total, so the rest of the chain moves at every level.
+fn chain(levels: Size) -> Figure {
+  var top = Figure.group("group", 9)
+  for _ in 0..levels {
+    var parts: List<Figure> = [Figure.group("group", 7)]
+    parts.push(top)
+    top = Figure.total("total", parts)
+  }
+
+  top
+}
+
+fn rows_in(report: Report) -> Int { 1 + report.parts.sum(part => rows_in(part)) }
+
+fn is_in_order(report: Report) -> Bool {
+  report.parts.map(part => part.count else -1).reversed().is_sorted()
+    and report.parts.all(part => is_in_order(part))
+}
+
+// A busy machine can slow any one call, so there are three tries.
+fn check(title: Str, root: Figure) {
+  report =
+    smallcounts.protect(root, (figure, _) => 0 < figure.count < 5, (_, _) => :points(1)).report
+  for _ in 0..3 {
+    start = Clock.monotonic()
+    ordered = report.largest_first()
+    taken = Clock.monotonic() - start
+    Console.print("{title}: {rows_in(report)} figures in {taken}")
+    if not is_in_order(ordered) { panic("that isn't in order") }
+    if rows_in(ordered) != rows_in(report) { panic("a figure was lost or repeated") }
+    if taken <= time_limit { return }
+  }
+
+  panic("that took too long")
+}
+
+fn main() {
+  var rng = random.new(1)
+  shapes: List<List<Size>> = [[figures], [316, 316], [10, 10, 10, 10, 10]]
+  for widths in shapes { check("{widths}", survey(edit rng, widths)) }
+
+  check("rising", Figure.total("total", List.filled_by(figures, at => Figure.group("group", at))))
+  check("equal", Figure.total("total", List.filled(figures, Figure.group("group", 7))))
+  check("withheld", Figure.total("total", List.filled(figures, Figure.group("group", 2))))
+  check("100,000 levels", chain(100_000))
+}
