@@ -25,6 +25,7 @@ fn ruling_on(rulings: [Ruling], figure: Figure, place: Place) -> read Ruling? {
 
 // A report holds nothing but names, shown counts and where the blanks are. So if two calls agree on
 // those, their reports are the same, whatever the blanks hold and whichever of them are sensitive.
+// That's still so when they're listed largest first.
 // - It doesn't say that where the blanks are tells a reader nothing.
 pub fn protect_both(
   first: Figure,
@@ -33,7 +34,7 @@ pub fn protect_both(
   second_rulings: [Ruling],
 ) -> (Report, Report) {
   claim if succeeds and safety.differ_only_in_blanks(first, result.0, second, result.1) {
-    identical(result.0, result.1)
+    identical(result.0, result.1) and identical(result.0.largest_first(), result.1.largest_first())
   }
 
   one = protect_by_lookup(first, first_rulings).report
@@ -76,7 +77,7 @@ pub fn protect_with_and_without_ranges(
   second_rulings: [Ruling],
 ) -> (Report, Report) {
   claim if succeeds and safety.differ_only_in_blanks(first, result.0, second, result.1) {
-    identical(result.0, result.1)
+    identical(result.0, result.1) and identical(result.0.largest_first(), result.1.largest_first())
   }
 
   one = protect_ranges_by_lookup(first, first_rulings, further).report
@@ -86,4 +87,19 @@ pub fn protect_with_and_without_ranges(
   }
 
   (one, other)
+}
+
+// Largest first, a total has each of its own parts once. None is below one that it outranks, and
+// those that tie are as they were. Each part is put in order too, so this holds at every level.
+pub proof fn lists_largest_first(report: Report) {
+  spec listed = report.largest_first().parts
+  spec unmoved = report.parts.map(part => part.largest_first())
+
+  claim is_permutation(listed, unmoved)
+  claim listed.sorted(outranks) and keeps_ties(listed, unmoved, outranks)
+}
+
+// A shown figure outranks a smaller one, and any blank. A blank outranks nothing.
+spec fn outranks(one: Report, other: Report) -> Bool {
+  one.count is some(count) and (if other.count is some(other_count) { count > other_count })
 }

@@ -28,8 +28,12 @@ internal fn publish(figure: Figure, pattern: Pattern) -> Report {
 //
 // This mustn't know what a blank holds. One that was listed between 7 and 7 could only be 7.
 pub fn Report.largest_first(self) -> Report {
-  var parts = List<Report>()
-  for part in @parts { parts.push(part.largest_first()) }
+  // What it does to the parts is claimed in proved.stet.
+  claim result.name == @name and result.count == @count
+  claim never panics except ["deep recursion"]
+  claim terminates
+
+  var parts = @parts.map(part => part.largest_first())
   parts.sort_with(goes_above)
   Report { name: @name, count: @count, parts }
 }
