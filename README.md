@@ -41,7 +41,7 @@ demo/main.stet is a longer program, which also handles a refusal.
 | Type | What it is |
 |-|-|
 | `Figure` | A `name`, a `count` and its `parts`. `Figure.total` adds the parts up for you. If you have the totals already, write `Figure { name, count, parts }`, or read one from JSON. |
-| `Place` | Where a figure is: its `names()` from the top down, its `depth`, and its `row` in the printed tree. Both numbers start at 0. |
+| `Place` | Where a figure is: its `names()` from the top down, its `depth`, and its `row` in the printed tree, in the order that you gave. Both numbers start at 0. |
 | `Cost` | `:points(n)`, for any n from 0 up, or `:must_show`. Give everything `:points(1)` to get the fewest blanks. |
 | `Report` | The tree to publish, with a `count` of none for each blank. It prints as above, with quotes around a name that could be misread, such as one with a line break. In JSON a blank is null. |
 | `Account` | The `total_cost`, and `blanks()`, each with its `place`, its true `count` and a `reason`. `:sensitive(move)` gives a move of one member that would change it and nothing that's published. `:covers(place)` names a sensitive figure that showing this one would give away. |
@@ -120,8 +120,40 @@ A table now *fits* only if it also keeps every known limit. A sensitive figure i
 
 Surveys of 100,000 figures took up to half a second, with totals of up to 100,000 parts and ranges as wide as the grand total. A million figures took 2 to 7 seconds, and up to 900 MB. The stack overflows somewhere between 50,000 and 100,000 levels.
 
+## Largest first
+A report keeps your order. To list the parts of each total from the largest to the smallest, at every level, call its `largest_first()`. That returns another `Report`, for text or JSON, and works with either `protect`.
+
+```stet
+staff = Figure.total("All staff", [
+  Figure.total("Sales", [Figure.group("East", 2), Figure.group("North", 31), Figure.group("South", 6)]),
+  Figure.total("Support", [Figure.group("Chat", 20), Figure.group("Phone", 40)]),
+])
+
+outcome = smallcounts.protect(
+  staff,
+  is_sensitive: (figure, _) => 0 < figure.count < 5,
+  cost: (figure, place) => if place.depth == 0 { :must_show } else { :points(figure.count) },
+)
+
+Console.print("{outcome.report.largest_first()}")
+```
+```text
+All staff: 99
+  Support: 60
+    Phone: 40
+    Chat: 20
+  Sales: 39
+    North: 31
+    East: *
+    South: *
+```
+Equal counts keep your order. **Blanks come last, in your order, however large they are,** since a blank that was listed between 7 and 7 could only be 7. So don't tell your readers that the blanks are the smallest.
+
+The order is only for presentation. The blanks are already chosen, and your rules, the account and any failure speak of the tree as you gave it, so East is still row 2. Ordering 100,000 figures takes about 10 ms, and a million about 0.2 s, even if they're all parts of one total.
+
 ## What it doesn't protect against
 - **A narrow range,** unless you give a wider one. A sensitive figure always has another possible value, but may have only one. Two blanks that add up to 1 are each 0 or 1.
+- **An order that depends on the counts.** Blanks stay in the order that you gave, so if you sort your figures by count before `protect`, their positions can give them away. Pass them by name or by code, and use `largest_first()`.
 - **A reader who knows more than the tree** and any limits that you gave, such as your rules, or another report on the same people. Knowing your rules can be enough to work a figure out exactly. With those in the first example, a total of 8 over `0`, `*` and `*` can only have come from 4 and 4. And if everyone knows that a group is empty, give that as a known limit or make it `:must_show`, or it may be chosen as a cover that hides nothing.
 
 ## What's proved
@@ -138,7 +170,7 @@ Call a report *acceptable* if it has your tree's names, shape and counts, withho
 
 The exact wording is in the claims on `protect`, src/safety.stet and proved.stet. The proofs are checked for rules that look up any answer by figure and place. For a rule that changes something as it answers, it's only tested that its answers are the ones used.
 
-`stet add` warns of 9 calls of `panic` and 98 guards, since it counts both modules, without reading the claims. Only 2 and 19 of those are in `smallcounts`. Nine of these guards are on the stack's depth, and one `panic` is the limit of 2^56. The claims rule out the rest of them, and `stet prove deps` checks them in your project.
+`stet add` warns of 9 calls of `panic` and 99 guards, since it counts both modules, without reading the claims. Only 2 and 20 of those are in `smallcounts`. Ten of these guards are on the stack's depth, and one `panic` is the limit of 2^56. The claims rule out the rest of them, and `stet prove deps` checks them in your project.
 
 ### Of `uncertainty.protect`
 Here a report is *acceptable* if it has your tree's names, shape and counts, shows each figure that you call `:must_show`, and protects every sensitive figure over its whole range, against a reader who knows your limits.
@@ -149,6 +181,14 @@ Here a report is *acceptable* if it has your tree's names, shape and counts, sho
 - **A report holds nothing of your ranges or limits,** beyond where its blanks are. It equals any report from `smallcounts.protect` that has the same names, shape, blanks and shown counts.
 
 The exact wording is in uncertainty.stet, src/range_safety.stet and proved.stet. These claims are about calls that return or fail. That every call ends without a panic is only tested.
+
+### Of `largest_first`
+- **Every figure appears exactly once, under its own total,** with the same name, and the same count or blank.
+- **The parts of each total are in order:** the shown ones from the largest to the smallest, and then the blanks. Equal counts keep their order, and so do blanks.
+- **The order says nothing more about a blank.** If two calls have the same names, shape, blanks and shown counts, their reports are still equal once they're ordered, whatever the blanks hold.
+- **It always ends, and doesn't panic,** unless the stack or the memory runs out.
+
+The exact wording is in reports.stet and proved.stet.
 
 ## What's only tested
 - **The account** lists every blank, with its count and a true reason.
@@ -171,4 +211,5 @@ These are tested by example:
 - Which figure a `BadFigure` names, the order in which your rules are asked, and how ties are broken.
 - A refusal's message has none of the tree's counts, ranges or limits.
 - A tree of 100,000 levels takes about as long as a shallow one (test/deep.stet).
+- Ordering 100,000 figures takes under half a second, in wide trees and in deep ones (test/large_order.stet).
 - A program that prints or encodes the whole account doesn't compile, and one that imports the package can be released (test/importer.sh).

@@ -28,7 +28,7 @@ fn main() {
     (_, place) => :points(costs[place.row]),
   )
 
-  Console.print("{outcome.report}\nasked {asked} times")
+  Console.print("{outcome.report}\nasked {asked} times\n{outcome.report.largest_first()}")
 }
 END
 
@@ -38,7 +38,11 @@ grep -q "not proved here, because they all belong to packages" out/main.report
   A: *
   B: 9
   C: *
-asked 4 times" ]
+asked 4 times
+All: 41
+  B: 9
+  A: *
+  C: *" ]
 
 # The same for ranges and limits. The program also matches every case and field of the types that
 # `smallcounts.protect` gives, so it would stop compiling if one of those grew.

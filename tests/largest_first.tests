@@ -131,3 +131,14 @@ test "a withheld total goes last however large it is, and its own parts are put 
         South: *
     """
 }
+
+test "the README's example" {
+  outcome = outcome_of(total("All staff", [
+    total("Sales", [group("East", 2), group("North", 31), group("South", 6)]),
+    total("Support", [group("Chat", 20), group("Phone", 40)]),
+  ]))
+
+  expect listed(outcome.report.largest_first())
+    == "Support: 60, Phone: 40, Chat: 20, Sales: 39, North: 31, East: *, South: *"
+  expect outcome.account.blanks()[0].place.row == 2
+}
