@@ -157,6 +157,10 @@ The order is only for presentation. The blanks are already chosen, and your rule
 - **A reader who knows more than the tree** and any limits that you gave, such as your rules, or another report on the same people. Knowing your rules can be enough to work a figure out exactly. With those in the first example, a total of 8 over `0`, `*` and `*` can only have come from 4 and 4. And if everyone knows that a group is empty, give that as a known limit or make it `:must_show`, or it may be chosen as a cover that hides nothing.
 
 ## What's proved
+Two things limit all of these proofs:
+- They suppose a reader who uses only the published counts, how they add up, and any limits that you gave. [Other knowledge](#what-it-doesnt-protect-against) can still give a figure away.
+- They cover rules whose answer depends only on the figure and its place. A rule that changes something as it answers, such as a counter, is only tested.
+
 ### Of `smallcounts.protect`
 Call a report *acceptable* if it has your tree's names, shape and counts, withholds each figure that your test calls sensitive, shows each that you call `:must_show`, and gives no sensitive figure away.
 
@@ -164,21 +168,21 @@ Call a report *acceptable* if it has your tree's names, shape and counts, withho
 - **The report is acceptable.** For every blank, sensitive or not, another table of nonnegative whole numbers adds up, agrees with everything that's published, and gives that figure a different value.
 - **You're refused only when you have to be.** `BadFigure` comes exactly when a count is negative or a total is wrong. Otherwise `Impossible` comes exactly when no report would be acceptable.
 - **No acceptable report is cheaper,** and none at the same cost has fewer blanks. The account's `total_cost` is the cost of the report's blanks.
-- **A report holds nothing about its blanks but where they are.** If two calls have the same names, the same shape, blanks in the same places and the same counts elsewhere, their reports are equal, whatever the blanks hold and whichever are sensitive. Where the blanks are can still tell a reader something, as above.
+- **A report holds nothing about its blanks but where they are.** If two calls have the same names, the same shape, blanks in the same places and the same counts elsewhere, their reports are equal, whatever the blanks hold and whichever are sensitive.
 - **`protect` always ends, and doesn't panic,** whether it returns an account or a refusal. There are three exceptions: one of your rules panics or hangs, the stack or the memory runs out, or the tree has more than 2^56 figures, which is checked at run time. `private_text()` and `Impossible`'s message can't panic either.
 - **`Figure.total` is the sum of its parts,** and fails only if that isn't an Int.
 
-The exact wording is in the claims on `protect`, src/safety.stet and proved.stet. The proofs are checked for rules that look up any answer by figure and place. For a rule that changes something as it answers, it's only tested that its answers are the ones used.
+The exact wording is in the claims on `protect`, src/safety.stet and proved.stet.
 
-`stet add` warns of 9 calls of `panic` and 99 guards, since it counts both modules, without reading the claims. Only 2 and 20 of those are in `smallcounts`. Ten of these guards are on the stack's depth, and one `panic` is the limit of 2^56. The claims rule out the rest of them, and `stet prove deps` checks them in your project.
+`stet add` warns of 9 calls of `panic` and 99 guards, since it doesn't read the claims. Those in `smallcounts.protect` are ruled out, but for the exceptions above. Most are in `uncertainty.protect`, and those aren't. `stet prove deps` checks the package's proofs again in your project.
 
 ### Of `uncertainty.protect`
 Here a report is *acceptable* if it has your tree's names, shape and counts, shows each figure that you call `:must_show`, and protects every sensitive figure over its whole range, against a reader who knows your limits.
 
 - **All four rules' answers are the ones that count,** each for its own figure and place.
-- **Any report that you get is acceptable.** The search for blanks isn't proved, so protection is checked on every call, by a reader that's proved to be exact. If the search were wrong, the call would panic.
+- **Any report that you get is acceptable.** The search for blanks isn't proved, so protection is checked on every call, and that check is proved to be exact. If the search were wrong, the call would panic.
 - **You're refused only when you have to be.** `BadFigure` comes exactly when a count, a total, a range or a limit is bad. Otherwise `Impossible` comes only when no report would be acceptable.
-- **A report holds nothing of your ranges or limits,** beyond where its blanks are. It equals any report from `smallcounts.protect` that has the same names, shape, blanks and shown counts.
+- **A report holds nothing of your ranges or limits,** beyond where its blanks are. Everything else in it is your tree's names, shape and counts.
 
 The exact wording is in uncertainty.stet, src/range_safety.stet and proved.stet. These claims are about calls that return or fail. That every call ends without a panic is only tested.
 
@@ -193,7 +197,7 @@ The exact wording is in reports.stet and proved.stet.
 ## What's only tested
 - **The account** lists every blank, with its count and a true reason.
 - **A refusal** lists every exposed figure. The figures that it blames are enough to expose them, and each of those plays a part.
-- **With ranges or limits,** the account's bounds and total cost are right, no blank is needless, you get the usual blanks when they're enough, and otherwise they're near the cheapest.
+- **With ranges or limits,** the account's bounds and total cost are right, no blank is needless, you get the usual blanks when they're enough, and otherwise they're near the cheapest on average. One tree's blanks can cost several times the cheapest.
 
 Independent checks cover those, and test/cheapness.stet measures the cost:
 
@@ -210,6 +214,6 @@ These are tested by example:
 - Neither text nor JSON says which blanks are sensitive or what they hold.
 - Which figure a `BadFigure` names, the order in which your rules are asked, and how ties are broken.
 - A refusal's message has none of the tree's counts, ranges or limits.
-- A tree of 100,000 levels takes about as long as a shallow one (test/deep.stet).
+- `smallcounts.protect` takes about as long on a tree of 100,000 levels as on a shallow one (test/deep.stet). That isn't tested of `uncertainty.protect`.
 - Ordering 100,000 figures takes under half a second, in wide trees and in deep ones (test/large_order.stet).
 - A program that prints or encodes the whole account doesn't compile, and one that imports the package can be released (test/importer.sh).
