@@ -66,3 +66,63 @@ From a separate project that imports the package, with an independent checker:
 - **Harmless, but not quite as NOTES.md says:** "between equally good siblings, the first is withheld".
   All 5 must be shown, and has S 3 (A 0, B 2, C 1) and T 2. S and T are sensitive, and each figure
   costs 1. B is withheld, though A would be as safe and as cheap.
+
+## 2027-01-07, a second review, at 70de4bd
+One new bug, which gives no count away. The code hasn't changed, so the two above are still open.
+
+### Tried
+From separate projects that import the package, looking where the first review didn't:
+- Whether a refusal blames the *nearest* figures, on 90,000 random trees in which most must be shown.
+- 120,000 random trees with ranges at the very edge of what can be protected, or one beyond it, and
+  with tight limits. An independent checker found no panic, unsafe report, needless refusal, wrong
+  bound, false reason or spare blame.
+- The cost with ranges on 2,400 surveys of two to six levels, against a copy whose search keeps ten
+  times as many choices. No kind of survey averaged 2% more, and the worst one was about 10% more.
+- 90 surveys of about 100,000 figures, with large counts and few ties. Each took under a second.
+- Eight calls at once in tasks, on chains of up to 45,000 levels. The tests also pass as JavaScript
+  and as Wasm.
+- Every Unicode character, at the start of a name and inside one, in text and in JSON. Like U+2800
+  in bug 2 above, U+1D159, U+303F and U+FFF9 to U+FFFB aren't quoted at the start.
+- The order in which the four rules are asked, and an uncaught refusal. Catching only
+  `smallcounts.Impossible` from `uncertainty.protect` doesn't compile, so that slip isn't silent.
+
+### Bugs
+**1. `uncertainty.protect` can blame a distant department, and leave out the total that's in the way.**
+- *Input:* Counts of 1 to 4 are sensitive, with the range 1 to 10. Every total must be shown, and
+  each group costs its count.
+  ```text
+  All: 59
+    Legal: 2
+    Sales: 57
+      North: 50
+        Phone: 20
+        Chat: 30
+      South: 7
+        Phone: 3
+        Chat: 4
+  ```
+- *Right:* It's refused, and blames All, Sales and South. NOTES.md says that "a refusal blames the
+  nearest figures that give something away". All and Sales give Legal away, and South's 7 keeps its
+  two parts under 10. If those three may be withheld, the call succeeds.
+- *Did:* It blames All and North. Those are enough to cause it, but North has nothing sensitive, and
+  never has to be withheld. If All and North may be withheld, it's refused again, and only then
+  blames South, which is nearer and not beyond them. With 1,000 regions like North before South, it
+  blames All and all 1,000 of them, and still not South.
+- *It needs no range or limit.* Make South's Chat 9 and `:must_show`, and give neither rule.
+  `smallcounts.protect` blames All, Sales, South and that Chat. `uncertainty.protect` blames North in
+  place of South, and with 1,000 such regions it names 1,003 figures where four would do. On the
+  small random trees it happened in 9 of 32,707 refusals, and never with `smallcounts.protect`.
+
+### For the owner to decide
+- **Two reports on the same people can give a count away exactly,** as README.md warns. It takes very
+  little. All 20 over A 2, B 9 and C 9 withholds A and B, but listed as A, C, B it withholds A and C.
+  Together they give A = 2. So does adding a rule: All 30 over A 4, B 6 and C 20 withholds A and B,
+  but once B is known to be at most 7 and A has the range 1 to 5, it withholds A and C. Someone who
+  publishes a report again after either change wouldn't think of it as another report. Should a call
+  be able to take what's already been published? Today those figures have to be made `:must_show`.
+- **The stack runs out much sooner in JavaScript and Wasm** than the "many tens of thousands of
+  levels" in NOTES.md. Under node, `uncertainty.protect` managed 500 levels and not 1,000 as Wasm, and
+  2,000 and not 5,000 as JavaScript. `smallcounts.protect` managed 2,000 and 5,000, and not 5,000
+  and 10,000. The call stops with an error. Are those builds meant to be covered?
+- **A plain `json.decode` drops a misspelled `"Parts"` silently,** as README.md warns, and the report
+  then lacks those figures. `json.decode_strict` refuses it, and names the slip.
