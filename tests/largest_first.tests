@@ -1,6 +1,6 @@
 import json
 import smallcounts { Cost, Figure, Outcome, Place, Report }
-import uncertainty { Range }
+import uncertainty { Limits, Range }
 import ../src/samples { group, total }
 
 fn is_small(figure: Figure, _place: Place) -> Bool { 0 < figure.count < 5 }
@@ -95,6 +95,41 @@ test "a group by itself is one line" {
 test "blanks keep their order, whichever of them is the largest" {
   counts: List<Int> = each([25, 40, 1, 2, 6], [25, 40, 2, 6, 1], [25, 40, 1, 6, 2])
   expect listed(with_range(counts).report.largest_first()) == "B: 40, A: 25, C: *, D: *, E: *"
+}
+
+fn with_none_empty(root: Figure) -> uncertainty.Outcome {
+  uncertainty.protect(root, is_small, by_count, known: (_, _) => Limits { at_least: 1 })
+}
+
+// The blanks add up to 3, so a reader who could tell which is larger would have both.
+test "a source that's sorted by size doesn't show through the blanks" {
+  (larger, smaller) = each(("Press", "Legal"), ("Legal", "Press"))
+  root = total("All", [group("Sales", 40), group(larger, 2), group(smaller, 1)])
+  report = with_none_empty(root).report
+
+  expect listed(report) == "Sales: 40, {larger}: *, {smaller}: *"
+  expect listed(report.largest_first()) == "Sales: 40, Legal: *, Press: *"
+  expect json.encode_deep(report.largest_first())
+    == `{"name":"All","count":43,"parts":[{"name":"Sales","count":40,"parts":[]},`
+      + `{"name":"Legal","count":null,"parts":[]},{"name":"Press","count":null,"parts":[]}]}`
+}
+
+test "blanks go by name with either call, and keep their rows in the account" {
+  root = total("All", [
+    group("West", 20),
+    group("East", 20),
+    group("art", 4),
+    group("Zone 9", 3),
+    group("Zone 10", 2),
+    group("Zone", 1),
+  ])
+
+  (plain, ranged) = (outcome_of(root), uncertainty.protect(root, is_small, by_count))
+  expect listed(each(plain.report, ranged.report).largest_first())
+    == "West: 20, East: 20, Zone: *, Zone 10: *, Zone 9: *, art: *"
+
+  place = each(plain.account.blanks()[0].place, ranged.account.blanks()[0].place)
+  expect "{place} is row {place.row}" == "All / art is row 3"
 }
 
 // If B were listed by its count, a reader would find it between 7 and 7, and work out D too.
