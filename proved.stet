@@ -99,7 +99,23 @@ pub proof fn lists_largest_first(report: Report) {
   claim listed.sorted(outranks) and keeps_ties(listed, unmoved, outranks)
 }
 
-// A shown figure outranks a smaller one, and any blank. A blank outranks nothing.
+// A shown figure outranks a smaller one, and any blank. A blank outranks one with a later name.
 spec fn outranks(one: Report, other: Report) -> Bool {
-  one.count is some(count) and (if other.count is some(other_count) { count > other_count })
+  if one.count is some(count) {
+    if other.count is some(other_count) { count > other_count }
+  } else {
+    other.count is none and one.name < other.name
+  }
+}
+
+// Which of two blanks comes first follows from their names, if those differ. So it tells a reader
+// nothing, whatever the blanks hold and however they were given.
+pub proof fn lists_blanks_by_name(report: Report) {
+  spec listed = report.largest_first().parts
+
+  claim every later in 0..listed.size {
+    every earlier in 0..later {
+      if listed[earlier].count is none { listed[earlier].name <= listed[later].name }
+    }
+  }
 }
