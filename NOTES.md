@@ -1,13 +1,5 @@
 # Notes
 
-## Open questions
-- **Largest first, where does a withheld figure go?** After the shown parts of its total, in the
-  order that I gave, whatever it holds. The ticket says to list parts by count, but a blank that was
-  placed by its count would break rules 1 and 6. Between 7 and 7 it could only be 7. And in the
-  ticket's case 5, three blanks in falling order that add up to 9 would put E at 3 or less, though
-  its range reaches 5. All six cases come out as written. But a large withheld department is listed
-  below a small shown one, so readers shouldn't be told that the blanks are the smallest.
-
 ## What must always hold
 1. Nobody can work out a sensitive figure: another table of nonnegative whole numbers fits
    everything that's published, keeps any known limits that I gave, and gives it a different value.
@@ -23,10 +15,12 @@
 7. The private account has a true reason for every blank.
 8. Asking for the largest first never changes which figures are withheld. My rules, the account and
    any failure still speak of the tree as I gave it.
+9. Largest first, the order of blanks with different names depends on those names alone.
 
 ## Other rules
 - Largest first, the shown parts of each total go from the largest count to the smallest, and equal
-  ones keep the order that I gave. The parts of a withheld total are put in order too.
+  ones keep the order that I gave. The blanks go after them, in order of name, by Unicode code point.
+  Those with the same name keep my order. The parts of a withheld total are put in order too.
 - Sibling figures may have the same name. A place's `row` tells them apart.
 - In text, a name is written as a JSON string if it has a control character, a line separator or a
   direction mark, or starts with a quote, a space or an invisible character. In a place, as in the

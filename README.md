@@ -147,13 +147,16 @@ All staff: 99
     East: *
     South: *
 ```
-Equal counts keep your order. **Blanks come last, in your order, however large they are,** since a blank that was listed between 7 and 7 could only be 7. So don't tell your readers that the blanks are the smallest.
+Equal counts keep your order. **Blanks come last, in order of name, however large they are,** since a blank that was listed between 7 and 7 could only be 7. So don't tell your readers that the blanks are the smallest. Names are compared by Unicode code point, with a name before any longer one that begins with it: `Zone`, `Zone 10`, `Zone 9`, `art`. Blanks with the same name keep your order.
 
 The order is only for presentation. The blanks are already chosen, and your rules, the account and any failure speak of the tree as you gave it, so East is still row 2. Ordering 100,000 figures takes about 10 ms, and a million about 0.2 s, even if they're all parts of one total.
 
 ## What it doesn't protect against
 - **A narrow range,** unless you give a wider one. A sensitive figure always has another possible value, but may have only one. Two blanks that add up to 1 are each 0 or 1.
-- **An order that depends on the counts.** Blanks stay in the order that you gave, so if you sort your figures by count before `protect`, their positions can give them away. Pass them by name or by code, and use `largest_first()`.
+- **An order that depends on the counts.** Pass your figures by name or by code, and use `largest_first()`. If they're sorted by count before `protect`, a reader who knows that can still learn from:
+  - A report that isn't largest first, which keeps your order throughout.
+  - Blanks with the same name, which keep your order, and names that follow it, such as `Team 1` for the largest.
+  - Which figures are withheld, since your order breaks ties between equally good covers. If the groups 10, 10 and 1 cost the same, the first hides the 1. The two blanks add up to 11, and the reader knows that one of them is at least 10.
 - **A reader who knows more than the tree** and any limits that you gave, such as your rules, or another report on the same people. Knowing your rules can be enough to work a figure out exactly. With those in the first example, a total of 8 over `0`, `*` and `*` can only have come from 4 and 4. And if everyone knows that a group is empty, give that as a known limit or make it `:must_show`, or it may be chosen as a cover that hides nothing.
 
 ## What's proved
@@ -188,7 +191,8 @@ The exact wording is in uncertainty.stet, src/range_safety.stet and proved.stet.
 
 ### Of `largest_first`
 - **Every figure appears exactly once, under its own total,** with the same name, and the same count or blank.
-- **The parts of each total are in order:** the shown ones from the largest to the smallest, and then the blanks. Equal counts keep their order, and so do blanks.
+- **The parts of each total are in order:** the shown ones from the largest to the smallest, and then the blanks. Equal counts keep their order, and so do blanks with the same name.
+- **Blanks with different names are in order of name,** whatever they hold and however you gave them.
 - **The order says nothing more about a blank.** If two calls have the same names, shape, blanks and shown counts, their reports are still equal once they're ordered, whatever the blanks hold.
 - **It always ends, and doesn't panic,** unless the stack or the memory runs out.
 

@@ -24,9 +24,10 @@ internal fn publish(figure: Figure, pattern: Pattern) -> Report {
 }
 
 // Lists the parts of each total from the largest count to the smallest, and then those that are
-// withheld. Equal counts keep their order, and so do blanks.
+// withheld, by name. Equal counts keep their order, and so do blanks with the same name.
 //
-// This mustn't know what a blank holds. One that was listed between 7 and 7 could only be 7.
+// This mustn't know what a blank holds. One that was listed between 7 and 7 could only be 7. Nor
+// can blanks stay as they were given, since that may have been by size.
 pub fn Report.largest_first(self) -> Report {
   // What it does to the parts is claimed in proved.stet.
   claim result.name == @name and result.count == @count
@@ -39,7 +40,7 @@ pub fn Report.largest_first(self) -> Report {
 }
 
 fn goes_above(one: Report, other: Report) -> Bool {
-  count = one.count else return false
+  count = one.count else return other.count is none and one.name < other.name
   other_count = other.count else return true
   count > other_count
 }

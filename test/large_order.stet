@@ -28,6 +28,9 @@ fn rows_in(report: Report) -> Int { 1 + report.parts.sum(part => rows_in(part)) 
 
 fn is_in_order(report: Report) -> Bool {
   report.parts.map(part => part.count else -1).reversed().is_sorted()
+    and report.parts
+      .filter_map(part => if part.count is none { part.name } else { none })
+      .is_sorted()
     and report.parts.all(part => is_in_order(part))
 }
 
@@ -56,5 +59,7 @@ fn main() {
   check("rising", Figure.total("total", List.filled_by(figures, at => Figure.group("group", at))))
   check("equal", Figure.total("total", List.filled(figures, Figure.group("group", 7))))
   check("withheld", Figure.total("total", List.filled(figures, Figure.group("group", 2))))
+  named = List.filled_by(figures, _ => Figure.group("group {rng.below(figures)}", 2))
+  check("withheld, with many names", Figure.total("total", named))
   check("100,000 levels", chain(100_000))
 }

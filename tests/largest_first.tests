@@ -92,7 +92,7 @@ test "a group by itself is one line" {
 }
 
 // If the three were listed by count, the last could be no more than 3, and its range reaches 5.
-test "blanks keep their order, whichever of them is the largest" {
+test "blanks go by name, whichever of them is the largest" {
   counts: List<Int> = each([25, 40, 1, 2, 6], [25, 40, 2, 6, 1], [25, 40, 1, 6, 2])
   expect listed(with_range(counts).report.largest_first()) == "B: 40, A: 25, C: *, D: *, E: *"
 }
@@ -130,6 +130,23 @@ test "blanks go by name with either call, and keep their rows in the account" {
 
   place = each(plain.account.blanks()[0].place, ranged.account.blanks()[0].place)
   expect "{place} is row {place.row}" == "All / art is row 3"
+}
+
+test "blanks with the same name keep their order" {
+  counts: List<Int> = each([7, 9], [9, 7])
+  parts =
+    counts.map(count => Report { name: "A", count: none, parts: [Report { name: "B", count }] })
+  report = Report { name: "All", count: 20, parts }
+  expect report.largest_first() == report
+}
+
+// The README warns of this. A is at least B's 10, and the blanks add up to 11.
+test "a sorted source can still show in which of two equally good covers is withheld" {
+  outcome = smallcounts.protect(all_of([10, 10, 1]), is_small, (_, place) => {
+    if place.depth == 0 { :must_show } else { :points(1) }
+  })
+
+  expect listed(outcome.report.largest_first()) == "B: 10, A: *, C: *"
 }
 
 // If B were listed by its count, a reader would find it between 7 and 7, and work out D too.
