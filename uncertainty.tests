@@ -91,6 +91,38 @@ test "a figure's own limits can rule out its range" {
   expect verdict(all_of([2, 30]), rules) == "exposed A, shown [], known [A]"
 }
 
+// Only Legal and South have anything sensitive.
+fn company(norths: Size, south_chat: Int) -> Figure {
+  var regions = List.filled(norths, total("North", [group("Phone", 20), group("Chat", 30)]))
+  regions.push(total("South", [group("SouthPhone", 3), group("SouthChat", south_chat)]))
+  total("All", [group("Legal", 2), total("Sales", regions)])
+}
+
+test "a refusal blames the total that's in the way, and not the departments beyond it" {
+  rules = Rules { range: between(1, 10), must_show: ["All", "Sales", "North", "South"] }
+  expect verdict(company(norths: each(1, 1000), south_chat: 4), rules)
+    == "exposed Legal SouthPhone SouthChat, shown [All Sales South], known []"
+}
+
+test "so does a refusal without ranges or limits, by either call" {
+  root = company(norths: 1, south_chat: 9)
+  must_show: List<Text> = ["All", "Sales", "North", "South", "SouthChat"]
+  expect verdict(root, Rules { must_show })
+    == "exposed Legal SouthPhone, shown [All Sales South SouthChat], known []"
+
+  _ = smallcounts.protect(
+    root,
+    (figure, _) => 0 < figure.count < 5,
+    (figure, _) => if must_show.has(figure.name) { :must_show } else { :points(figure.count) },
+  ) catch smallcounts.Impossible(refusal) {
+    expect refusal.exposed.map(name_of) == ["Legal", "SouthPhone"]
+    expect refusal.must_show.map(name_of) == ["All", "Sales", "South", "SouthChat"]
+    return
+  }
+
+  panic("the tree wasn't refused")
+}
+
 test "under a blank grand total, a figure has no greatest value" {
   rules = Rules { range: between(0, each(1_000_000_000_000, Int.max_value())), must_show: ["B"] }
   expect verdict(all_of([2, 10]), rules) == "All for A, A 0.. = 14"
