@@ -54,6 +54,7 @@ fn check_refusal(world: World, refusal: Impossible) {
   exposed = rows_of(refusal.exposed)
   expect exposed != 0 and exposed == world.exposed_by(must_show)
   expect (blamed & ~must_show) == 0 and world.exposed_by(blamed) == exposed
+  expect refusal.must_show.all(place => world.is_near(place.row, exposed))
 
   // Nothing is blamed wrongly: along with some of the others, each figure gives something away.
   for place in refusal.must_show {

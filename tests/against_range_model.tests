@@ -54,6 +54,10 @@ fn check_refusal(survey: Survey, refusal: Impossible) {
 
   (shown, known) = (rows_of(refusal.must_show), rows_of(refusal.known_limits))
   expect (shown & ~must_show) == 0 and survey.exposed_by(shown, known) == exposed
+  for place in refusal.must_show + refusal.known_limits {
+    expect survey.world.is_near(place.row, exposed)
+  }
+
   for place in refusal.must_show {
     expect survey.exposed_by(shown - bit(place.row), known) != exposed
   }

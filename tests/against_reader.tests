@@ -44,3 +44,26 @@ test "and so are the bounds, reasons and blame for ranges and limits" (seed: u64
 
   expect protected > 0 and refused > 0
 }
+
+// With many exposed at once, the blame for one can combine with distant figures to expose another.
+test "the blame is true and near when most figures must be shown" (seed: u64) {
+  var rng = random.new(seed), refused = 0
+  for _ in 0..60 {
+    size = 5 + rng.below(40)
+    root = audit.random_tree(edit rng, size, Mix { sensitive: 20, must_show: 85, empty: 20 })
+    var sheet = Sheet.of(root, audit.is_marked, audit.marked_cost)
+    for edit line in sheet.lines {
+      if rng.below(20) == 0 { line.cost = :must_show }
+    }
+
+    range_audit.add_rules(edit rng, edit sheet, Spread {
+      ranges: 50,
+      limits: [0, 30, 90][rng.below(3)],
+      reach: 1 << rng.below(40),
+    })
+
+    if not range_audit.check(root, sheet, sample_size: size) { refused += 1 }
+  }
+
+  expect refused > 0
+}

@@ -78,10 +78,9 @@ pub fn check_refusal(sheet: Sheet, refusal: Impossible, sample_size: Int) {
   for row in blamed { is_blamed[row] = true }
   insist(exposed == sheet.exposed_by(row => is_blamed[row]), "those blamed don't give it all away")
 
-  ceilings = List.filled_by(
-    sheet.lines.size,
-    row => sheet.total_above(row, above => must_show(sheet, above)),
-  )
+  check_nearness(sheet, blamed, exposed)
+
+  ceilings = ceilings_in(sheet)
   for some_blamed in blamed.chunks(blamed.size.ceil_div(sample_size)) {
     row = some_blamed[0]
     insist(
@@ -93,11 +92,31 @@ pub fn check_refusal(sheet: Sheet, refusal: Impossible, sample_size: Int) {
 
 fn must_show(sheet: Sheet, row: Int) -> Bool { sheet.lines[row].cost == :must_show }
 
+// Each row's ceiling is the lowest total above it that must be shown.
+fn ceilings_in(sheet: Sheet) -> List<Int?> {
+  List.filled_by(sheet.lines.size, row => sheet.total_above(row, above => must_show(sheet, above)))
+}
+
+// The path between two figures passes none that must be shown just when they have the same ceiling,
+// or one is the other's.
+pub fn check_nearness(sheet: Sheet, blamed: [Int], exposed: [Int]) {
+  ceilings = ceilings_in(sheet)
+  secrets = Set.of(exposed)
+  their_ceilings = Set.of(exposed.map(row => ceilings[row]))
+  for row in blamed {
+    is_under_one = ceilings[row] is some(ceiling) and secrets.has(ceiling)
+    insist(
+      their_ceilings.has(ceilings[row]) or their_ceilings.has(row) or is_under_one,
+      "a distant figure is blamed",
+    )
+  }
+}
+
 // Which of the blamed figures around a secret to try showing.
 type Attempt = those_under_it | those_beside_it | those_above_zero
 
 // Looks among the blamed figures nearest to the secret for some that give it away, and wouldn't
-// without this row. Each row's ceiling is the lowest total above it that must be shown.
+// without this row.
 fn helps_expose(sheet: Sheet, is_blamed: [Bool], ceilings: [Int?], row: Int, secret: Int) -> Bool {
   ceiling = ceilings[secret]
   if row == secret { return true }

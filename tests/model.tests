@@ -106,6 +106,18 @@ pub fn World.row_and_totals(self, at: Int) -> Int {
   bit(at) + @row_and_totals(total)
 }
 
+// Whether the path from a row to one of the exposed passes no other that must be shown. It doesn't
+// pass its own ends, or a total that's above both.
+pub fn World.is_near(self, at: Int, exposed: Int) -> Bool {
+  must_show = @rows_where(row => row.cost == :must_show)
+  for end in 0..@rows.size {
+    passed = (@row_and_totals(at) ^ @row_and_totals(end)) & ~(bit(at) | bit(end))
+    if has(exposed, end) and (passed & must_show) == 0 { return true }
+  }
+
+  false
+}
+
 // Returns the sensitive rows that have the same value in every table that fits what's shown.
 pub fn World.exposed_by(self, shown: Int) -> Int {
   var uncertain = 0

@@ -88,6 +88,7 @@ pub fn check_refusal(sheet: Sheet, refusal: Impossible, sample_size: Int) {
   (shown, known) = (rows_of(refusal.must_show), rows_of(refusal.known_limits))
   insist(shown.all(row => sheet.lines[row].cost == :must_show), "a figure needn't be shown")
   insist(exposed == exposed_by(sheet, shown, known), "those blamed don't give it all away")
+  audit.check_nearness(sheet, shown + known, exposed)
 
   for row in sample_of(shown, sample_size) + sample_of(known, sample_size) {
     without =
