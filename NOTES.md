@@ -8,6 +8,9 @@
    its own name and count. They're in the order that I gave, unless I ask for the largest first.
 3. A figure that I said must be shown is never withheld.
 4. I'm refused only when no choice of blanks would do, and then I'm told which figures are to blame.
+   They're enough to cause the refusal, and they're the nearest: each is exposed itself, or has a path
+   to an exposed figure that passes no other that must be shown. A total that's above both ends isn't
+   passed.
 5. Without ranges or limits, no cheaper choice of blanks would have been safe. With them, no blank is
    needless, and I get the blanks that I'd get without them if those protect everything.
 6. The publishable tree doesn't say which blanks are the sensitive ones, or what any blank holds, and
@@ -34,8 +37,7 @@
 - A figure's least and greatest values can be beyond an Int, so they're i128s.
 - The same input always gives the same blanks. Between equally good siblings, the first is withheld.
   With ranges or limits, a later one that could be further from its count may be withheld instead.
-- A refusal blames the nearest figures that give something away. If those are allowed to be blank,
-  the next call may blame others beyond them.
+- If the figures that a refusal blames are allowed to be blank, the next call may blame others.
 - With ranges or limits, the blame has nothing to spare: without any one of the blamed, the rest
   would leave fewer figures exposed. A figure that must be shown is never blamed for its limits,
   which tell a reader nothing more.

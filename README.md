@@ -51,6 +51,8 @@ demo/main.stet is a longer program, which also handles a refusal.
 | `BadFigure` | A count is `:negative(place)`, or a total `:does_not_add_up(place)`. |
 | `Impossible` | No choice of blanks is safe. `must_show` lists the figures to blame, and `exposed` the sensitive ones that they give away. Keep both private, and the message too: it has no counts, but it names the figures to blame, and one of those may be sensitive itself. If you don't catch it, `main` logs that message. |
 
+A refusal blames only the nearest figures. Each is exposed itself, or has a path through the tree to an exposed figure that passes no other that must be shown. A total that's above both ends doesn't count as passed.
+
 Read JSON with `json.decode_strict<Figure>(text)`. A plain `json.decode` skips a misspelled `parts`, and so silently takes that total for a group. Write it with `json.encode_deep(outcome.report)`. Both fail on a tree of more than 256 levels.
 
 A million figures take about a second, and some 600 MB, even in a tree of 100,000 levels. Text is another matter, since a line grows with its figure's depth.
@@ -109,7 +111,7 @@ A table now *fits* only if it also keeps every known limit. A sensitive figure i
 | `Limits` | What a reader knows of a figure: `at_least`, `at_most`, both, or `Limits {}` for neither. The rule `known` is asked about every figure. |
 | `Account` | As above, but `:sensitive(bounds)` has the figure's `least` and `greatest` values in any fitting table. `greatest` is none if there isn't one. `:covers(place)` names a sensitive figure that showing this one would leave unprotected. |
 | `BadFigure` | As above, or else a `:bad_range(place)` or `:bad_limits(place)`, which has a negative end or leaves out the true count. |
-| `Impossible` | No choice of blanks protects everything. `exposed` lists the sensitive figures that can't be protected. `must_show` and `known_limits` list the two kinds to blame, which together are enough to cause it, with none to spare. The message has no counts, ranges or limits, but it names the blamed, so keep it private. |
+| `Impossible` | No choice of blanks protects everything. `exposed` lists the sensitive figures that can't be protected. `must_show` and `known_limits` list the two kinds to blame, which together are enough to cause it, with none to spare. Both have only the nearest figures, as above. The message has no counts, ranges or limits, but it names the blamed, so keep it private. |
 
 **The blanks may not be the very cheapest.** But none is needless, and if those that `smallcounts.protect` would choose already protect everything, you get those. test/cheapness.stet measures the other cases against every possible choice, on random trees of 5 to 18 figures:
 
@@ -200,7 +202,7 @@ The exact wording is in reports.stet and proved.stet.
 
 ## What's only tested
 - **The account** lists every blank, with its count and a true reason.
-- **A refusal** lists every exposed figure. The figures that it blames are enough to expose them, and each of those plays a part.
+- **A refusal** lists every exposed figure. The figures that it blames are the nearest, they're enough to expose those, and each plays a part.
 - **With ranges or limits,** the account's bounds and total cost are right, no blank is needless, you get the usual blanks when they're enough, and otherwise they're near the cheapest on average. One tree's blanks can cost several times the cheapest.
 
 Independent checks cover those, and test/cheapness.stet measures the cost:

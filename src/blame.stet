@@ -2,6 +2,9 @@
 // is, and then lifts each `:must_show` and each known limit in turn. One that can't be lifted
 // without protecting an exposed figure is to blame. Lifting more never exposes a figure, so it's
 // still needed at the end, and the blame has nothing to spare.
+//
+// The distant figures are all lifted first. Otherwise those that are blamed for one exposed figure
+// could combine with them to give away another, and the total that's in its way would be let off.
 
 import ./cells { Cell }
 import ./places { Place }
@@ -62,7 +65,7 @@ fn easiest_of(take goals: List<Room>) -> List<Room> {
   easiest
 }
 
-// The lists are by row. `under` has each figure's parts taken together, before anything was lifted.
+// The lists are by row. `under` has each figure's parts taken together, before any was tried.
 type Inquiry { is_exposed: List<Bool>, is_lifted: List<Bool>, under: List<Side> }
 
 // `exposed` has the figures that aren't protected even when all that may be withheld is.
@@ -75,6 +78,7 @@ pub fn explain(root: Cell, take exposed: List<Place>) -> Impossible {
   }
 
   for place in exposed { inquiry.is_exposed[place.row] = true }
+  inquiry.lift_distant(root, is_near: inquiry.leads_to_exposed(root))
   inquiry.survey(root)
   _ = inquiry.visit(root, rest: Side { room: any_room })
 
@@ -93,6 +97,26 @@ fn Impossible.add_blamed(edit self, cell: Cell, is_lifted: [Bool]) {
   }
 
   for part in cell.parts { @add_blamed(part, is_lifted) }
+}
+
+// Lifts each figure that can't reach an exposed one without passing another that must be shown.
+// That protects nothing, since no change gets past a shown figure. `is_near` says whether an
+// exposed figure can be reached from the sum that this one is a part of.
+fn Inquiry.lift_distant(edit self, cell: Cell, is_near: Bool) {
+  are_parts_near = if cell.cost == :must_show {
+    cell.parts.any(part => @leads_to_exposed(part))
+  } else {
+    is_near
+  }
+
+  @is_lifted[cell.place.row] = not (is_near or are_parts_near or @is_exposed[cell.place.row])
+  for part in cell.parts { @lift_distant(part, are_parts_near) }
+}
+
+// Figures that may be withheld lead down from this one to an exposed one, which may be itself.
+fn Inquiry.leads_to_exposed(self, cell: Cell) -> Bool {
+  cell.cost != :must_show
+    and (@is_exposed[cell.place.row] or cell.parts.any(part => @leads_to_exposed(part)))
 }
 
 fn Inquiry.goals_of(self, cell: Cell) -> List<Room> {

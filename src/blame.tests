@@ -21,9 +21,21 @@ test "a sensitive figure that must be shown is blamed alone, and not for its lim
   expect verdict(root, none, [("a?!", Limits { at_least: 2, at_most: 2 })]) == "a?! [] => a?!"
 }
 
+test "its siblings aren't blamed in its place, even if its total is blamed for another figure" {
+  team = total("team!", [group("b!", 9), group("c?!", 2)])
+  expect verdict(total("all!", [group("a?", 2), team]), none) == "all! team! c?! [] => a? c?!"
+}
+
 test "the nearest figures are blamed, above a sensitive one and beside it" {
   team = total("team!", [group("a?", 2), total("b!", [group("c!", 7), group("d!", 0)])])
   expect verdict(total("all!", [team, group("e!", 9)]), none) == "team! b! [] => a?"
+}
+
+test "a distant figure isn't blamed for its limits" {
+  sales = total("sales!", [group("b", 50), total("south!", [group("c?", 3)])])
+  known = [("b", Limits { at_least: 50, at_most: 50 })]
+  expect verdict(total("all!", [group("a?", 2), sales]), none, known)
+    == "all! sales! south! [] => a? c?"
 }
 
 test "a total that's below the range is blamed alone" {
