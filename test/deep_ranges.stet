@@ -1,0 +1,62 @@
+// Checks the time and the memory that `uncertainty.protect` takes on deep trees.
+
+import smallcounts { Figure }
+import uncertainty { Impossible, Range }
+import unix
+import ../tests/audit { insist, rows_of }
+
+const time_limit = 1s
+const memory_limit = 200_000_000
+
+fn check_memory() {
+  :ok(_, _, peak) = Process.resource_usage() else panic("the memory can't be measured")
+  Console.print("  the peak so far is {peak / 1_000_000} MB")
+  insist(peak < memory_limit, "that took too much memory")
+}
+
+// Each total has the one below it, and a group of 10 that must be shown.
+fn nested_totals(levels: Size) -> Figure {
+  var parts: List<Figure> = [Figure.group("?", 1_000_000)]
+  for _ in 0..levels {
+    parts.push(Figure.group("!", 10))
+    total = Figure.total("?", parts)
+    parts = []
+    parts.push(total)
+  }
+
+  Figure.total("!", parts)
+}
+
+fn time_to_refuse(levels: Size) -> Duration {
+  root = nested_totals(levels)
+  start = Clock.monotonic()
+  _ = uncertainty.protect(
+    root,
+    (figure, _) => audit.is_marked(figure),
+    (figure, _) => audit.marked_cost(figure),
+    range: (figure, _) => Range { low: figure.count / 2, high: 2_000_000 },
+  ) catch Impossible(refusal) {
+    taken = Clock.monotonic() - start
+    Console.print("{levels} levels: refused in {taken}")
+    insist(refusal.exposed.size == levels + 1, "other figures are exposed")
+    insist(rows_of(refusal.must_show) == [0], "other figures are blamed")
+    insist(refusal.known_limits.is_empty(), "a limit is blamed")
+    check_memory()
+    return taken
+  }
+
+  panic("the tree wasn't refused")
+}
+
+// A busy machine can slow any one call.
+fn passes_in_three_tries<E>(passes: fn() -> Bool fails E) -> Bool {
+  passes() or passes() or passes()
+}
+
+fn main() {
+  // The depth grows slowly, so that a fault is found before it fills the machine's memory.
+  depths: List<Size> = [2000, 4000, 8000, 16_000]
+  for levels in depths {
+    insist(passes_in_three_tries(() => time_to_refuse(levels) < time_limit), "that took too long")
+  }
+}
