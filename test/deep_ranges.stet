@@ -1,12 +1,22 @@
 // Checks the time and the memory that `uncertainty.protect` takes on deep trees.
 
+import random
 import smallcounts { Figure }
 import uncertainty { Impossible, Range }
 import unix
 import ../tests/audit { insist, rows_of }
+import ../tests/chains { Kinds }
+import ../tests/range_audit
 
 const time_limit = 1s
 const memory_limit = 200_000_000
+
+const deep_levels = 16_000
+const shallow_levels = 500
+
+// If the time grew with the square of the depth, each level of a deep chain would take 32 times as
+// long.
+const allowed_ratio = 4
 
 fn check_memory() {
   :ok(_, _, peak) = Process.resource_usage() else panic("the memory can't be measured")
@@ -48,6 +58,25 @@ fn time_to_refuse(levels: Size) -> Duration {
   panic("the tree wasn't refused")
 }
 
+// Answers as many chains as it takes to make up `deep_levels`.
+fn time_to_answer(kinds: Kinds, levels: Size) -> Duration {
+  var rng = random.new(1)
+  all = List.filled_by(deep_levels / levels, _ => chains.random_chain(edit rng, kinds, levels))
+  start = Clock.monotonic()
+  for chain in all {
+    _ = range_audit.protect(chain.root, chain.sheet) catch Impossible(_) {}
+  }
+
+  Clock.monotonic() - start
+}
+
+fn keeps_pace(kinds: Kinds) -> Bool {
+  (usual, taken) = (time_to_answer(kinds, shallow_levels), time_to_answer(kinds, deep_levels))
+  Console.print("{kinds}: {usual} when shallow, and {taken} when deep")
+  check_memory()
+  taken <= usual * allowed_ratio
+}
+
 // A busy machine can slow any one call.
 fn passes_in_three_tries<E>(passes: fn() -> Bool fails E) -> Bool {
   passes() or passes() or passes()
@@ -55,8 +84,12 @@ fn passes_in_three_tries<E>(passes: fn() -> Bool fails E) -> Bool {
 
 fn main() {
   // The depth grows slowly, so that a fault is found before it fills the machine's memory.
-  depths: List<Size> = [2000, 4000, 8000, 16_000]
+  depths: List<Size> = [2000, 4000, 8000, deep_levels]
   for levels in depths {
     insist(passes_in_three_tries(() => time_to_refuse(levels) < time_limit), "that took too long")
+  }
+
+  for kinds in chains.all_kinds() {
+    insist(passes_in_three_tries(() => keeps_pace(kinds)), "a deep tree is far slower")
   }
 }

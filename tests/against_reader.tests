@@ -1,5 +1,6 @@
 import random
 import ./audit { Mix }
+import ./chains
 import ./range_audit { Spread }
 import ./reader { Sheet }
 
@@ -66,4 +67,12 @@ test "the blame is true and near when most figures must be shown" (seed: u64) {
   }
 
   expect refused > 0
+}
+
+test "every answer is true for chains of totals whose ranges all differ" (seed: u64) {
+  var rng = random.new(seed)
+  for kinds in rng.sample(chains.all_kinds(), 10) {
+    chain = chains.random_chain(edit rng, kinds, levels: 1 + rng.below(40))
+    _ = range_audit.check(chain.root, chain.sheet, sample_size: chain.sheet.lines.size)
+  }
 }
