@@ -120,7 +120,7 @@ A table now *fits* only if it also keeps every known limit. A sensitive figure i
 | All 1 | 5,000 | 5,000 | 0% | 0% |
 | Equal to the counts | 5,000 | 4,991 | 0.002% | 2.5% |
 
-Surveys of 100,000 figures took up to half a second, with totals of up to 100,000 parts and ranges as wide as the grand total. A million figures took 2 to 7 seconds, and up to 900 MB. The stack overflows somewhere between 50,000 and 100,000 levels.
+Surveys of 100,000 figures took up to half a second, with totals of up to 100,000 parts and ranges as wide as the grand total. A million figures took 2 to 7 seconds, and up to 900 MB. Refusing a tree of 16,000 levels took about 0.1 seconds and 40 MB, and twice the depth takes about twice as much. The stack overflows somewhere between 50,000 and 100,000 levels.
 
 ## Largest first
 A report keeps your order. To list the parts of each total from the largest to the smallest, at every level, call its `largest_first()`. That returns another `Report`, for text or JSON, and works with either `protect`.
@@ -220,6 +220,7 @@ These are tested by example:
 - Neither text nor JSON says which blanks are sensitive or what they hold.
 - Which figure a `BadFigure` names, the order in which your rules are asked, and how ties are broken.
 - A refusal's message has none of the tree's counts, ranges or limits.
-- `smallcounts.protect` takes about as long on a tree of 100,000 levels as on a shallow one (test/deep.stet). That isn't tested of `uncertainty.protect`.
+- `smallcounts.protect` takes about as long on a tree of 100,000 levels as on a shallow one (test/deep.stet).
+- `uncertainty.protect` refuses a tree of 16,000 levels in under a second. On 96 kinds of chain that deep, it stays under 200 MB, and its time doesn't grow with the square of the depth (test/deep_ranges.stet).
 - Ordering 100,000 figures takes under half a second, in wide trees and in deep ones (test/large_order.stet).
 - A program that prints or encodes the whole account doesn't compile, and one that imports the package can be released (test/importer.sh).

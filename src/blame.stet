@@ -7,6 +7,7 @@
 // could combine with them to give away another, and the total that's in its way would be let off.
 
 import ./cells { Cell }
+import ./goals { Goals, no_goals }
 import ./places { Place }
 import ./rooms { Room, any_room, no_room }
 
@@ -38,31 +39,24 @@ Impossible is Shown {
 
 // A branch (see rooms.stet), or several of the same sum. Each goal is a room that would protect one
 // of its exposed figures, if the rest of the sum let the branch move that far.
-data Side { room: Room, goals: List<Room> = [] }
+data Side { room: Room, goals: Goals = no_goals }
 
+// A side's goals are within its room. So they can lack room in both directions only if this side
+// has enough for all of the other's, and either way one of the two is left with at most one goal.
 fn Side.beside(self, other: Side) -> Side {
-  goals = @goals.map(goal => goal.beyond(other.room.reversed()))
-    + other.goals.map(goal => goal.beyond(@room.reversed()))
-  Side { room: @room.plus(other.room), goals: easiest_of(goals) }
+  left = @goals.beyond(other.room.reversed()).union(other.goals.beyond(@room.reversed()))
+  Side { room: @room.plus(other.room), goals: left }
 }
 
 // Passes through a figure, which has goals of its own. A goal that's now out of reach is dropped.
 fn Side.through(self, gap: Room, own: [Room]) -> Side {
   room = @room.within(gap)
-  Side { room, goals: easiest_of((@goals + own).filter(goal => room.has(goal))) }
-}
-
-// Drops each goal that can't be met without meeting another. Few are left: two figures can both
-// lack room in both directions only if one is under the other, or else they'd give each other some.
-fn easiest_of(take goals: List<Room>) -> List<Room> {
-  goals.sort_by(goal => (goal.up, goal.down))
-  var easiest = List<Room>()
-  for goal in goals {
-    if easiest.last() is some(last) and goal.has(last) { continue }
-    easiest.push(goal)
+  var side = Side { room, goals: @goals.within(room) }
+  for goal in own {
+    if room.has(goal) { side.goals.add(goal) }
   }
 
-  easiest
+  side
 }
 
 // The lists are by row. `under` has each figure's parts taken together, before any was tried.
@@ -178,5 +172,5 @@ fn Inquiry.visit_parts(edit self, cell: Cell, rest: Side) -> Side {
 
 fn Inquiry.try_lifting(edit self, cell: Cell, under: Side, rest: Side) {
   if_lifted = under.through(rooms.room_without_limits(cell), @goals_of(cell)).beside(rest)
-  @is_lifted[cell.place.row] = not if_lifted.goals.has(no_room)
+  @is_lifted[cell.place.row] = not if_lifted.goals.is_any_met_by(no_room)
 }

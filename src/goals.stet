@@ -43,9 +43,11 @@ fn Goals.add_each(edit self, tree: Tree, offset: Room) {
   @add_each(top.after, offset)
 }
 
-// Keeps just the goals that the room meets.
+// Keeps just the goals that the room meets. That's often all of them, and then nothing is copied.
 pub fn Goals.within(self, room: Room) -> Goals {
+  top = @tree else return no_goals
   held = room.plus(@offset)
+  if held.has(top.value.first()) and held.has(top.value.last()) { return self }
   Goals { tree: down_to(up_to(@tree, held.up), held.down), offset: @offset }
 }
 

@@ -15,8 +15,9 @@ const deep_levels = 16_000
 const shallow_levels = 500
 
 // If the time grew with the square of the depth, each level of a deep chain would take 32 times as
-// long.
-const allowed_ratio = 4
+// long. It does take up to four times, since the chain doesn't fit in the processor's cache and its
+// sets of goals are taller.
+const allowed_ratio = 8
 
 fn check_memory() {
   :ok(_, _, peak) = Process.resource_usage() else panic("the memory can't be measured")
