@@ -155,6 +155,21 @@ test "a name can't add a figure to the printed report, or move one under another
   ]
 }
 
+fn line_for(name: Str) -> Text {
+  root = Figure.total("All", [Figure.group("North", 30), Figure.group(name, 20)])
+  "{protect(root, is_small, by_count).report}".lines()[2]
+}
+
+test "a name can't fake an indent with characters that may look blank" {
+  blank = each("\u{2800}", "\u{1d159}", "\u{303f}", "\u{fff9}", "\u{fffa}", "\u{fffb}")
+  expect line_for("{blank}{blank}East") == "  \"{blank}{blank}East\": 20"
+}
+
+test "a name that plainly starts where it does has no quotes" {
+  name = each("<25", "≥65", "€50k", "(none)", "École", "東京", "Ea\u{2800}st")
+  expect line_for(name) == "  {name}: 20"
+}
+
 test "a name can't add a line to the account, or pass for two figures" {
   root = Figure.total("All", [Figure.group("East\nWest", 2), Figure.group("Sales / PR", 9)])
   expect protect(root, is_small, by_count).account.private_text().lines() == [
