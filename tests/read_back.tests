@@ -5,6 +5,7 @@ import json
 import random
 import smallcounts { BadFigure, Figure, Impossible, Outcome, Place, Report }
 import uncertainty { Limits, Range }
+import unicode { Category }
 
 const plain_pieces: List<Text> = ["a", "a", "é", "N/A", "7", "*"]
 const punctuation: List<Text> = [" ", "  ", ": ", ";", "; ", "/", " / ", "\"", "\\", "\\n"]
@@ -23,7 +24,29 @@ const controls: List<Text> = [
 // These take up room or are invisible, so at the start of a line they look like its indent.
 const blank_chars = " \u{a0}\u{3000}\u{200b}\u{feff}\u{3164}"
 
+// Outside ASCII, any other character could look blank in some font.
+fn is_visible(char: Char) -> Bool {
+  if Int(char) < 128 { return char is '!'..='~' }
+
+  category = unicode.category(char).label
+  ["L", "N", "P", "Sm", "Sc"].any(kind => category.starts_with(kind))
+    and not unicode.is_default_ignorable(char)
+}
+
+// The first character of each run that's in this category.
+fn samples_of(category: Category) -> List<Char> {
+  ends = unicode.category_ranges(category.label) else panic("each category has its ranges")
+  ends.chunks(2).filter_map(run => Char.of(u32(run[0])))
+}
+
+const samples: List<List<Char>> = Category.all.map(samples_of).filter(chars => not chars.is_empty())
+
 fn random_name(edit rng: random.Rng, extra: Str) -> Text {
+  if rng.below(4) == 0 {
+    chars = samples[rng.below(samples.size)]
+    return "{chars[rng.below(chars.size)]}a"
+  }
+
   blanks = blank_chars.char_list().map(char => "{char}")
   pieces = plain_pieces + punctuation + controls + blanks + ["{extra}"]
   List.filled_by(rng.below(4), _ => pieces[rng.below(pieces.size)]).join("")
@@ -49,6 +72,7 @@ fn read_lines(text: Str) -> List<Text> {
 }
 
 fn read_name(text: Str) -> Text {
+  if text.char_list().first() is some(first) { expect is_visible(first) }
   if not text.starts_with("\"") { return text }
   json.unquote(text) else panic("a name's quotes don't match")
 }
@@ -56,7 +80,7 @@ fn read_name(text: Str) -> Text {
 data Row { indent: Int, name: Text, count: Int? }
 
 fn read_row(line: Str) -> Row {
-  indent = line.char_list().find_where(char => not blank_chars.contains("{char}")) else 0
+  indent = line.char_list().find_where(is_visible) else 0
   (name, count) = line[line.first_chars(indent).size..].cut_last(':')
   expect count is some(written) and (written == " *" or written.trim().to_int() is not none)
   Row { indent, name: read_name(name), count: count?.trim().to_int() }
@@ -221,4 +245,12 @@ test "a complaint about a figure reads back as that figure" (seed: u64, extra: T
 
   large = complaint(name, Int.max_value(), []).trim_prefix("the parts of ")
   expect read_name(large.trim_suffix(" add up to a number that's out of range")) == name
+}
+
+test "a name's first character puts it in quotes only if it could mislead" {
+  for char in samples[each(0..samples.size)] {
+    line = "{Report { name: "{char}a", count: 1 }}"
+    expect read_row(line) == Row { indent: 0, name: "{char}a", count: 1 }
+    expect line.starts_with("\"") == (char == '"' or not is_visible(char))
+  }
 }
