@@ -26,8 +26,10 @@
   Those with the same name keep my order. The parts of a withheld total are put in order too.
 - Sibling figures may have the same name. A place's `row` tells them apart.
 - In text, a name is written as a JSON string if it has a control character, a line separator or a
-  direction mark, or starts with a quote, a space or an invisible character. In a place, as in the
-  account or a message, so is one with a `/` or a `;`. The names in values and in JSON are untouched.
+  direction mark, or starts with a quote, a space or an invisible character. So is one that starts
+  with any character outside ASCII but a letter, a number, punctuation, or a math or currency symbol.
+  In a place, as in the account or a message, so is one with a `/` or a `;`. The names in values and
+  in JSON are untouched.
 - A total with no parts is a group of 0. `Figure.total` fails with `TooLarge` if its sum isn't an Int.
 - A figure that's both sensitive and `:must_show` makes protection impossible. Neither rule wins.
 - Each rule is asked once about each figure, parts before their total, and never about a figure that's

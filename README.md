@@ -53,6 +53,8 @@ demo/main.stet is a longer program, which also handles a refusal.
 
 A refusal blames only the nearest figures. Each is exposed itself, or has a path through the tree to an exposed figure that passes no other that must be shown. A total that's above both ends doesn't count as passed.
 
+A name mustn't fake an indent, so one that starts with a space or an invisible character is quoted in the report, the account and messages. So is one that starts with any character outside ASCII, unless its general category in Unicode 17 makes that a letter, a number, punctuation, or a math or currency symbol. `École`, `≥65` and `€50k` have no quotes, while `°C` has them, and so does a name that starts with an emoji. Names in values and in JSON are untouched. **The rule can't know your font.** A character of a trusted kind can still look blank, such as U+13441, the blank hieroglyph, which is a letter. And it only looks at a name's first character.
+
 Read JSON with `json.decode_strict<Figure>(text)`. A plain `json.decode` skips a misspelled `parts`, and so silently takes that total for a group. Write it with `json.encode_deep(outcome.report)`. Both fail on a tree of more than 256 levels.
 
 A million figures take about a second, and some 600 MB, even in a tree of 100,000 levels. Text is another matter, since a line grows with its figure's depth.

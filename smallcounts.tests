@@ -170,6 +170,11 @@ test "a name that plainly starts where it does has no quotes" {
   expect line_for(name) == "  {name}: 20"
 }
 
+test "the README's limits: a harmless symbol is quoted, and a blank letter isn't" {
+  expect line_for("°C") == `  "°C": 20`
+  expect line_for("\u{13441}East") == "  \u{13441}East: 20"
+}
+
 test "a name can't add a line to the account, or pass for two figures" {
   root = Figure.total("All", [Figure.group("East\nWest", 2), Figure.group("Sales / PR", 9)])
   expect protect(root, is_small, by_count).account.private_text().lines() == [

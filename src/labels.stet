@@ -18,10 +18,17 @@ pub fn label_in_place(name: Str) -> Text {
 fn could_mislead(name: Str) -> Bool {
   chars = name.char_list()
   first = chars.first() else return false
-  first == '"'
-    or first.is_space()
-    or unicode.is_default_ignorable(first)
-    or chars.any(char => char.is_unsafe_to_print())
+  first == '"' or could_look_blank(first) or chars.any(char => char.is_unsafe_to_print())
+}
+
+// That depends on the font, so outside ASCII only letters, numbers, punctuation, and math and
+// currency symbols are trusted. Even so, a few letters are invisible.
+fn could_look_blank(char: Char) -> Bool {
+  if Int(char) < 128 { return char.is_space() }
+
+  category = unicode.category(char)
+  is_trusted = category.label[0] is 'L' | 'N' | 'P' or category is :math_symbol | :currency_symbol
+  not is_trusted or unicode.is_default_ignorable(char)
 }
 
 // This is a JSON string, but JSON lets some unsafe characters through, so those are escaped too.
