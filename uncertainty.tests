@@ -154,6 +154,26 @@ test "a bad count is reported as it always was, and before a bad range" {
   expect complaint(Figure { ..all_of([2, 30]), count: 31 }) == "All isn't the sum of its parts"
 }
 
+test "many cheap covers are chosen over one dear one" {
+  counts = [2, 28, 8, 1697, 7, 37, 12, 6]
+  costs: List<smallcounts.Points> = [2, 4, 454, 4520, 2, 7, 1, 1]
+  outcome = protect(
+    total("All", List.filled_by(counts.size, at => group("SABCDEFG"[at..at + 1], counts[at]))),
+    (figure, _) => figure.name == "S",
+    (_, place) => if costs.get(place.row - 1) is some(points) {
+      :points(points)
+    } else {
+      :must_show
+    },
+    range: (_, _) => between(0, 100),
+  )
+
+  expect outcome.account.total_cost == 471
+  blanks = outcome.account.blanks()
+  expect blanks.map(blank => name_of(blank.place)).join("") == "SABDEFG"
+  expect blanks[0].reason == :sensitive(Bounds { least: 0, greatest: 100 })
+}
+
 test "either rule can be left out" {
   root = all_of([1, 0, 20])
   with_range = protect(
