@@ -8,7 +8,12 @@ import ../tests/range_audit { Spread }
 import ../tests/reader { Sheet }
 
 const trees = 5000
-const allowed_excess = 0.1
+
+// How many figures a tree has, and how far above the cheapest its blanks may be on average.
+table Sizes | least: Int | most: Int | allowed_excess: F64 {
+  small     | 5          | 12        | 0.0
+  larger    | 13         | 18        | 0.1
+}
 
 type Costs = all_one | counts
 
@@ -57,36 +62,17 @@ fn usual_blanks_are_safe(root: Figure, sheet: Sheet) -> Bool {
   sheet.exposed_by(row => is_shown[row]).is_empty()
 }
 
-// Tries every choice of blanks from this row on, as long as it's cheaper than the best so far.
-// allow(may-not-terminate): `row` counts up to the number of rows.
-fn try_choices(sheet: Sheet, edit is_shown: List<Bool>, row: Int, spent: Int, edit best: Int) {
-  if spent >= best { return }
-  line = sheet.lines.get(row) else {
-    if sheet.exposed_by(at => is_shown[at]).is_empty() { best = spent }
-    return
-  }
-
-  is_shown[row] = true
-  if not line.is_sensitive { try_choices(sheet, edit is_shown, row + 1, spent, edit best) }
-
-  is_shown[row] = false
-  if line.cost is :points(points) {
-    try_choices(sheet, edit is_shown, row + 1, spent + points, edit best)
-  }
-}
-
 // Returns how much more than the cheapest the blanks cost, as a share of that, for each tree.
 // allow(may-not-terminate): the seed is fixed, and many of its trees are kept.
-fn excesses(costs: Costs) -> List<F64> {
+fn excesses(sizes: Sizes, costs: Costs) -> List<F64> {
   var rng = random.new(1), found = List<F64>()
   while found.size < trees {
-    root = survey(edit rng, 5 + rng.below(14))
+    root = survey(edit rng, sizes.least + rng.below(sizes.most - sizes.least + 1))
     sheet = random_rules(edit rng, root, costs)
     outcome = range_audit.protect(root, sheet) catch Impossible(_) { continue }
     if usual_blanks_are_safe(root, sheet) { continue }
 
-    var is_shown = List.filled(sheet.lines.size, true), cheapest = Int.max_value()
-    try_choices(sheet, edit is_shown, row: 0, spent: 0, edit cheapest)
+    cheapest = range_audit.least_cost(sheet)
     found.push(F64(outcome.account.total_cost - cheapest) / F64(cheapest))
   }
 
@@ -95,16 +81,19 @@ fn excesses(costs: Costs) -> List<F64> {
 
 fn percent(share: F64) -> Text { "{(100.0 * share).to_fixed(3)}%" }
 
+fn measure(sizes: Sizes, costs: Costs) {
+  found = excesses(sizes, costs)
+  mean = found.sum() / F64(trees)
+  worst = found.max() else panic("some trees were measured")
+  cheapest = found.count(excess => excess == 0.0)
+  Console.print("{sizes.name}, {costs.name}: {cheapest} of {trees} are the cheapest")
+  Console.print("  the excess is {percent(mean)} on average, and {percent(worst)} at worst")
+  if mean > sizes.allowed_excess { panic("the blanks cost too much") }
+  if found.any(excess => excess < 0.0) { panic("the blanks are cheaper than any safe choice") }
+}
+
 fn main() {
-  for costs in Costs.all {
-    found = excesses(costs)
-    mean = found.sum() / F64(trees)
-    worst = found.max() else panic("some trees were measured")
-    Console.print(
-      "{costs.name}: {found.count(excess => excess == 0.0)} of {trees} are the cheapest"
-    )
-    Console.print("  the excess is {percent(mean)} on average, and {percent(worst)} at worst")
-    if mean > allowed_excess { panic("the blanks cost too much") }
-    if found.any(excess => excess < 0.0) { panic("the blanks are cheaper than any safe choice") }
+  for sizes in Sizes.all {
+    for costs in Costs.all { measure(sizes, costs) }
   }
 }

@@ -23,6 +23,11 @@ fn check_against_model(survey: Survey) -> Answer {
   expect survey.exposed_by(shown, all) == 0
   expect world.price_of(shown) is some(price) and outcome.account.total_cost == price.0
   check_account(survey, shown, outcome)
+  for rival in 0..=all {
+    if world.price_of(rival) is some((cost, _)) and cost < outcome.account.total_cost {
+      expect survey.exposed_by(rival, all) != 0
+    }
+  }
 
   usual = model.shown_in(world.protect().report)
   if survey.exposed_by(usual, all) != 0 { return :other_blanks }
