@@ -11,8 +11,9 @@
    They're enough to cause the refusal, and they're the nearest: each is exposed itself, or has a path
    to an exposed figure that passes no other that must be shown. A total that's above both ends isn't
    passed.
-5. Without ranges or limits, no cheaper choice of blanks would have been safe. With them, no blank is
-   needless, and I get the blanks that I'd get without them if those protect everything.
+5. Without ranges or limits, no cheaper choice of blanks would have been safe. With them, that's so
+   for a tree of up to 12 figures. In any tree no blank is needless, and I get the blanks that I'd get
+   without them if those protect everything.
 6. The publishable tree doesn't say which blanks are the sensitive ones, or what any blank holds, and
    it holds nothing of my ranges or limits.
 7. The private account has a true reason for every blank.

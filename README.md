@@ -115,12 +115,14 @@ A table now *fits* only if it also keeps every known limit. A sensitive figure i
 | `BadFigure` | As above, or else a `:bad_range(place)` or `:bad_limits(place)`, which has a negative end or leaves out the true count. |
 | `Impossible` | No choice of blanks protects everything. `exposed` lists the sensitive figures that can't be protected. `must_show` and `known_limits` list the two kinds to blame, which together are enough to cause it, with none to spare. Both have only the nearest figures, as above. The message has no counts, ranges or limits, but it names the blamed, so keep it private. |
 
-**The blanks may not be the very cheapest.** But none is needless, and if those that `smallcounts.protect` would choose already protect everything, you get those. test/cheapness.stet measures the other cases against every possible choice, on random trees of 5 to 18 figures:
+**A tree of up to 12 figures gets the very cheapest safe blanks, and a larger one may not.** On random trees that are small enough to try every choice, with costs that are all 1 or equal to the counts, larger ones average within a tenth of the cheapest. Any one of them can still cost many times the cheapest. But no blank is needless, and if those that `smallcounts.protect` would choose already protect everything, you get those. test/cheapness.stet measures the other cases against every possible choice:
 
-| Costs | Trees | Got the cheapest | Cost above the cheapest, on average | At worst |
-|-|-|-|-|-|
-| All 1 | 5,000 | 5,000 | 0% | 0% |
-| Equal to the counts | 5,000 | 4,991 | 0.002% | 2.5% |
+| Figures | Costs | Trees | Got the cheapest | Cost above the cheapest, on average | At worst |
+|-|-|-|-|-|-|
+| 5 to 12 | All 1 | 5,000 | 5,000 | 0% | 0% |
+| 5 to 12 | Equal to the counts | 5,000 | 5,000 | 0% | 0% |
+| 13 to 18 | All 1 | 5,000 | 5,000 | 0% | 0% |
+| 13 to 18 | Equal to the counts | 5,000 | 4,987 | 0.004% | 4.5% |
 
 Surveys of 100,000 figures took up to half a second, with totals of up to 100,000 parts and ranges as wide as the grand total. A million figures took 2 to 7 seconds, and up to 900 MB. Refusing a tree of 16,000 levels took about 0.1 seconds and 40 MB, and twice the depth takes about twice as much. The stack overflows somewhere between 50,000 and 100,000 levels.
 
@@ -205,15 +207,16 @@ The exact wording is in reports.stet and proved.stet.
 ## What's only tested
 - **The account** lists every blank, with its count and a true reason.
 - **A refusal** lists every exposed figure. The figures that it blames are the nearest, they're enough to expose those, and each plays a part.
-- **With ranges or limits,** the account's bounds and total cost are right, no blank is needless, you get the usual blanks when they're enough, and otherwise they're near the cheapest on average. One tree's blanks can cost several times the cheapest.
+- **With ranges or limits,** the account's bounds and total cost are right, no blank is needless, and you get the usual blanks when they're enough. They're the very cheapest in a tree of up to 12 figures, and near it on average in larger ones.
 
 Independent checks cover those, and test/cheapness.stet measures the cost:
 
 | Check | Trees |
 |-|-|
 | A model that tries every choice of blanks against every table of small numbers. It also checks that the choice is the cheapest, and that refusals are needed | Random ones of up to ten figures, and every shape of up to four |
-| The same kind of model, for ranges and limits. It doesn't check that the choice is the cheapest | Random ones of up to ten figures |
+| The same kind of model, for ranges and limits | Random ones of up to ten figures |
 | A reader who works out each figure's range, and is itself compared with the model | Random ones of up to 120 figures. In test/large.stet, trees of 200,000 to a million figures and of a thousand levels, where it checks every reason, but only that a sample of the blamed figures play a part. In test/large_ranges.stet, surveys of 100,000 figures, where it also checks only a sample of the covers |
+| That reader again, who tries every choice of blanks to find the cheapest | Random ones of 8 to 12 figures, whose ranges need several covers of uneven cost |
 
 The proofs are about values, and **printing them is only tested.** On random trees with misleading names, a report's text and JSON read back as that report, and the places in an account or a failure as those places.
 

@@ -34,7 +34,7 @@ pub type Outcome { pub readonly report: Report, pub readonly account: Account }
 
 // Like `smallcounts.protect`, with two more rules, of which either can be left out. `range` is
 // asked once about each sensitive figure, and `known` once about every figure. No blank is
-// needless, but they may not be the very cheapest.
+// needless. A tree of up to 12 figures gets the very cheapest, but a larger one may not.
 pub fn protect(
   root: Figure,
   is_sensitive: fn(Figure, Place) -> Bool,

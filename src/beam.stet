@@ -3,7 +3,7 @@
 // Covering a range with siblings is a knapsack problem, so finding the very cheapest could take far
 // too long. This works from the groups upward, and takes in a total's parts one at a time. At each
 // step it keeps the drafts that no cheaper one is as good as. If those are few, that's exact. If
-// there are too many, it keeps a sample.
+// there are too many, it keeps a sample, unless the tree is small.
 
 import ./branches { Branch, no_branch, open_end }
 import ./cells { Cell }
@@ -12,6 +12,9 @@ import ./rooms { Room, no_room, widest_room }
 // How many drafts are kept at each step. On large surveys, four times as many saved under 1% of the
 // cost, and took up to 40 times as long.
 const usual_width = 16
+
+// A tree of up to this many figures keeps every draft, and so gets the very cheapest blanks.
+const largest_exact_tree = 12
 
 // A set of blanks is a row, or the union of two earlier sets. So drafts share what they agree on.
 type Blanks = row(Size) | union(Size, Size)
@@ -27,10 +30,10 @@ type Search {
 }
 
 // Returns whether each row is blank. There has to be some choice that protects everything.
-pub fn cheap_blanks(root: Cell, width: Int = usual_width) -> List<Bool> {
-  require width >= 4
-
-  var search = Search { width, reach: List.filled(root.rows(), no_room) }
+pub fn cheap_blanks(root: Cell) -> List<Bool> {
+  rows = root.rows()
+  width = if rows <= largest_exact_tree { 1 << rows } else { usual_width }
+  var search = Search { width, reach: List.filled(rows, no_room) }
   search.find_reach(root)
   cheapest = search.drafts_for(root, wanted: no_room).first() else panic("some choice is safe")
   search.rows_in(cheapest.blanks)
