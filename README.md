@@ -155,7 +155,7 @@ All staff: 99
 ```
 Equal counts keep your order. **Blanks come last, in order of name, however large they are,** since a blank that was listed between 7 and 7 could only be 7. So don't tell your readers that the blanks are the smallest. Names are compared by Unicode code point, with a name before any longer one that begins with it: `Zone`, `Zone 10`, `Zone 9`, `art`. Blanks with the same name keep your order.
 
-The order is only for presentation. The blanks are already chosen, and your rules, the account and any failure speak of the tree as you gave it, so East is still row 2. Ordering 100,000 figures takes about 10 ms, and a million about 0.2 s, even if they're all parts of one total.
+The order is only for presentation. The blanks are already chosen, and your rules, the account and any failure speak of the tree as you gave it, so East is still row 2. Ordering 100,000 figures takes about 10 ms, and a million about 0.2 s, even if they're all parts of one total. If they're all blanks with different names, it takes about four times as long.
 
 ## What it doesn't protect against
 - **A narrow range,** unless you give a wider one. A sensitive figure always has another possible value, but may have only one. Two blanks that add up to 1 are each 0 or 1.
@@ -183,7 +183,7 @@ Call a report *acceptable* if it has your tree's names, shape and counts, withho
 
 The exact wording is in the claims on `protect`, src/safety.stet and proved.stet.
 
-`stet add` warns of 9 calls of `panic` and 99 guards, since it doesn't read the claims. Those in `smallcounts.protect` are ruled out, but for the exceptions above. Most are in `uncertainty.protect`, and those aren't. `stet prove deps` checks the package's proofs again in your project.
+`stet add` warns of 9 calls of `panic` and 114 guards, since it doesn't read the claims. Those in `smallcounts.protect` are ruled out, but for the exceptions above. Most are in `uncertainty.protect`, and those aren't. `stet prove deps` checks the package's proofs again in your project.
 
 ### Of `uncertainty.protect`
 Here a report is *acceptable* if it has your tree's names, shape and counts, shows each figure that you call `:must_show`, and protects every sensitive figure over its whole range, against a reader who knows your limits.

@@ -1,4 +1,6 @@
 # Reviews
+Each describes the commit that it names. The three bugs below have since been fixed, blanks now go by
+name when the largest go first, and a tree of up to 12 figures gets the cheapest blanks.
 
 ## 2027-01-07, at 91a339f
 Two bugs, neither of which gives a count away. I found no unsafe report, needless refusal or false
