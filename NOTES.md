@@ -17,33 +17,25 @@
 6. The publishable tree doesn't say which blanks are the sensitive ones, or what any blank holds, and
    it holds nothing of my ranges or limits.
 7. The private account has a true reason for every blank.
-8. Asking for the largest first never changes which figures are withheld. My rules, the account and
-   any failure still speak of the tree as I gave it.
-9. Largest first, the order of blanks with different names depends on those names alone.
+8. Asking for the largest first changes only the order of the report. In that order, the place of a
+   blank among others with different names depends on those names alone.
 
 ## Other rules
-- Largest first, the shown parts of each total go from the largest count to the smallest, and equal
-  ones keep the order that I gave. The blanks go after them, in order of name, by Unicode code point.
-  Those with the same name keep my order. The parts of a withheld total are put in order too.
 - Sibling figures may have the same name. A place's `row` tells them apart.
-- In text, a name is written as a JSON string if it has a control character, a line separator or a
-  direction mark, or starts with a quote, a space or an invisible character. So is one that starts
-  with any character outside ASCII but a letter, a number, punctuation, or a math or currency symbol.
-  In a place, as in the account or a message, so is one with a `/` or a `;`. The names in values and
-  in JSON are untouched.
+- In text, a name is written as a JSON string if it starts with a quote, or has a control character, a
+  line separator or a direction mark anywhere. In a place, as in the account or a message, so is one
+  with a `/` or a `;`.
 - A total with no parts is a group of 0. `Figure.total` fails with `TooLarge` if its sum isn't an Int.
 - A figure that's both sensitive and `:must_show` makes protection impossible. Neither rule wins.
 - Each rule is asked once about each figure, parts before their total, and never about a figure that's
   negative or doesn't add up. The first such figure in that order is the one reported.
 - Ranges and limits are asked for in that order too, but only once every count has passed. So a bad
   count is reported before any bad range or limits. A figure's range is checked before its limits.
-- A figure's least and greatest values can be beyond an Int, so they're i128s.
-- The same input always gives the same blanks. Between equally good siblings, the first is withheld.
-  With ranges or limits, a later one that could be further from its count may be withheld instead.
+- A figure's least and greatest values, and the account's total cost, can be beyond an Int, so they're
+  i128s.
+- The same input always gives the same blanks. A tie between equally good siblings usually goes to the
+  first, but not always. For instance, an empty one may be passed over for a later one that has a
+  member. With ranges or limits, a later one that could be further from its count may be withheld.
 - If the figures that a refusal blames are allowed to be blank, the next call may blame others.
-- With ranges or limits, the blame has nothing to spare: without any one of the blamed, the rest
-  would leave fewer figures exposed. A figure that must be shown is never blamed for its limits,
-  which tell a reader nothing more.
-- A refusal's message names the figures to blame and says how many are exposed. It has none of the
-  tree's counts, ranges or limits.
-- No depth is refused, but a tree of many tens of thousands of levels can overflow the stack.
+- With ranges or limits, a figure that must be shown is never blamed for its limits, which tell a
+  reader nothing more.
