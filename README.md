@@ -181,7 +181,7 @@ Call a report *acceptable* if it has your tree's names, shape and counts, withho
 - **`protect` always ends, and doesn't panic,** whether it returns an account or a refusal. There are three exceptions: one of your rules panics or hangs, the stack or the memory runs out, or the tree has more than 2^56 figures, which is checked at run time. `private_text()` and `Impossible`'s message can't panic either.
 - **`Figure.total` is the sum of its parts,** and fails only if that isn't an Int.
 
-The exact wording is in the claims on `protect`, src/safety.stet and proved.stet.
+The exact wording is in the claims on `protect`, src/spec/safety.stet and proved.stet.
 
 `stet add` warns of 9 calls of `panic` and 114 guards, since it doesn't read the claims. Those in `smallcounts.protect` are ruled out, but for the exceptions above. Most are in `uncertainty.protect`, and those aren't. `stet prove deps` checks the package's proofs again in your project.
 
@@ -193,7 +193,7 @@ Here a report is *acceptable* if it has your tree's names, shape and counts, sho
 - **You're refused only when you have to be.** `BadFigure` comes exactly when a count, a total, a range or a limit is bad. Otherwise `Impossible` comes only when no report would be acceptable.
 - **A report holds nothing of your ranges or limits,** beyond where its blanks are. Everything else in it is your tree's names, shape and counts.
 
-The exact wording is in uncertainty.stet, src/range_safety.stet and proved.stet. These claims are about calls that return or fail. That every call ends without a panic is only tested.
+The exact wording is in uncertainty.stet, src/spec/range_safety.stet and proved.stet. These claims are about calls that return or fail. That every call ends without a panic is only tested.
 
 ### Of `largest_first`
 - **Every figure appears exactly once, under its own total,** with the same name, and the same count or blank.

@@ -1,12 +1,12 @@
 // The private account of why each blank is there.
 
-part src/accounts_proofs
+part src/plain/proofs/accounts_proofs
 
-import ./src/minimality
 import ./src/nodes { Node }
 import ./src/places { Place }
-import ./src/regions { Member, Region }
-import ./src/search { Pattern }
+import ./src/plain/proofs/minimality
+import ./src/plain/regions { Member, Region }
+import ./src/plain/search { Pattern }
 
 // This holds the withheld counts. So that it isn't published by accident, it has no format and
 // can't be interpolated.

@@ -2,8 +2,8 @@
 // import it.
 
 import ./smallcounts { Cost, Figure, Outcome, Place, Report }
-import ./src/safety
-import ./src/soundness
+import ./src/plain/proofs/soundness
+import ./src/spec/safety
 import ./uncertainty { Limits, Range }
 
 // What the rules say of one figure at one place.

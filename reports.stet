@@ -3,7 +3,7 @@
 import json { Json }
 import ./src/figures { Figure }
 import ./src/labels { label }
-import ./src/search { Pattern }
+import ./src/plain/search { Pattern }
 
 // Has the names and the shape of the user's tree. A count is none if it's withheld, for any reason.
 pub data Report { name: Text, count: Int?, parts: List<Report> = [] }

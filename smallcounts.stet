@@ -4,17 +4,17 @@
 pub module
 
 import ./accounts
-import ./src/completeness
+import ./reports
 import ./src/figures
-import ./src/losses
 import ./src/nodes
 import ./src/places
-import ./src/refusal
-import ./reports
-import ./src/routes
-import ./src/safety
-import ./src/search
-import ./src/soundness
+import ./src/plain/proofs/completeness
+import ./src/plain/proofs/losses
+import ./src/plain/proofs/routes
+import ./src/plain/proofs/soundness
+import ./src/plain/refusal
+import ./src/plain/search
+import ./src/spec/safety
 
 pub type Figure = figures.Figure
 pub type Place = places.Place

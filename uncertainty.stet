@@ -6,17 +6,17 @@
 pub module
 
 import ./smallcounts { Cost, Figure, Place, Report }
-import ./src/beam
-import ./src/blame
-import ./src/cells { Cell }
 import ./src/nodes { Node }
-import ./src/range_accounts
-import ./src/range_safety
-import ./src/readings
-import ./src/safety
-import ./src/search
-import ./src/trimming
-import ./src/verdicts
+import ./src/plain/search
+import ./src/ranges/cells { Cell }
+import ./src/ranges/proofs/verdicts
+import ./src/ranges/range_accounts
+import ./src/ranges/range_refusal
+import ./src/ranges/range_search
+import ./src/ranges/readings
+import ./src/ranges/trimming
+import ./src/spec/range_safety
+import ./src/spec/safety
 
 pub type Range = cells.Range
 pub type Limits = cells.Limits
@@ -27,7 +27,7 @@ pub type Reason = range_accounts.Reason
 pub type Bounds = readings.Bounds
 
 pub type BadFigure = cells.BadFigure
-pub type Impossible = blame.Impossible
+pub type Impossible = range_refusal.Impossible
 
 // Publish the report, and keep the account to yourself.
 pub type Outcome { pub readonly report: Report, pub readonly account: Account }
@@ -76,7 +76,7 @@ pub fn protect(
   answers = cells.ask(root, judged, range, known)
 
   exposed = always_exposed(root, answers)
-  if not exposed.is_empty() { fail blame.explain(answers, exposed) }
+  if not exposed.is_empty() { fail range_refusal.explain(answers, exposed) }
 
   trimmed = trimming.trim(answers, safe_blanks(root, judged, answers))
   report = readings.report_with(root, answers, trimmed.is_blank)
@@ -119,7 +119,7 @@ fn safe_blanks(root: Figure, judged: Node, answers: Cell) -> List<Bool> {
   pattern = search.cheapest_pattern(judged) else panic("ranges and limits only make it harder")
   usual = pattern.blanks_by_row()
   report = readings.report_with(root, answers, usual)
-  if exposed_by(report, answers).is_empty() { usual } else { beam.cheap_blanks(answers) }
+  if exposed_by(report, answers).is_empty() { usual } else { range_search.cheap_blanks(answers) }
 }
 
 fn exposed_by(report: Report, answers: Cell) -> List<Place> {

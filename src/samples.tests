@@ -1,9 +1,9 @@
 // Small trees for tests, whose names say what the rules make of them. A figure is sensitive if its
 // name has a ?, and must be shown if it has a !. Any other costs its count.
 
-import ./cells { Cell, Limits, Range }
 import ./figures { Figure }
 import ./nodes { Cost, Node }
+import ./ranges/cells { Cell, Limits, Range }
 
 pub fn group(name: Str, count: Int) -> Figure { Figure.group(name, count) }
 

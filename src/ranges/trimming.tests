@@ -1,6 +1,6 @@
+import ../figures { Figure }
+import ../samples { asked, group, total }
 import ./cells { Limits, Range }
-import ./figures { Figure }
-import ./samples { asked, group, total }
 
 fn cells_in(cell: Cell) -> List<Cell> {
   own: List<Cell> = [cell]

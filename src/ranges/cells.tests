@@ -1,4 +1,4 @@
-import ./samples { group, judged, total }
+import ../samples { group, judged, total }
 
 fn complaint(range: Range?, limits: Limits) -> Text {
   root = total("All", [group("A?", 2), group("B", 30)])

@@ -1,10 +1,10 @@
 // Relates what a report loses to the weights that the search compares. None of this is ever run.
 
-import ./figures { Figure }
-import ./nodes { Node }
-import ../reports { Report }
-import ./safety { Loss, loss, loss_in_parts }
-import ./search { Pattern, weight, weight_of_parts }
+import ../../../reports { Report }
+import ../../figures { Figure }
+import ../../nodes { Node }
+import ../../spec/safety { Loss, loss, loss_in_parts }
+import ../search { Pattern, weight, weight_of_parts }
 
 pub spec fn weight_of(lost: Loss) -> Int { search.weight_of(lost.points, lost.blanks) }
 

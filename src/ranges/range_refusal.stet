@@ -6,9 +6,9 @@
 // The distant figures are all lifted first. Otherwise those that are blamed for one exposed figure
 // could combine with them to give away another, and the total that's in its way would be let off.
 
+import ../places { Place }
 import ./cells { Cell }
 import ./goals { Goals, no_goals }
-import ./places { Place }
 import ./rooms { Room, any_room, no_room }
 
 // Each list is in the order of the tree's rows. Showing just `must_show`, to a reader who knew only

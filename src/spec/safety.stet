@@ -1,8 +1,8 @@
 // Says what it means for a report to be safe, in the words of SPEC.md. None of this is ever run.
 
-import ./figures { Figure }
-import ./nodes { Node }
-import ../reports { Report }
+import ../../reports { Report }
+import ../figures { Figure }
+import ../nodes { Node }
 
 // Values that a reader might suppose a tree to have. They can be larger than any Int.
 pub spec data Table { count: Int, parts: List<Table> }

@@ -1,8 +1,8 @@
 // Explains why a tree can't be protected. It supposes that everything that may be withheld is, and
 // looks for the sensitive figures that a reader could still work out.
 
-import ./nodes { Node }
-import ./places { Place }
+import ../nodes { Node }
+import ../places { Place }
 import ./regions { Region, Span }
 
 // Both lists are in the order of the tree's rows.

@@ -2,13 +2,13 @@
 // reader could have worked out anyway. What's left is a sound pattern, which weighs no more. None
 // of this is ever run.
 
-import ./figures { Figure }
+import ../../../reports { Report }
+import ../../figures { Figure }
+import ../../nodes { Node }
+import ../../spec/safety { Table, differs_at, fits, is_faithful, is_sensitive_at, obeys }
+import ../search { Pattern }
 import ./losses
-import ./nodes { Node }
-import ../reports { Report }
 import ./routes { can_give }
-import ./safety { Table, differs_at, fits, is_faithful, is_sensitive_at, obeys }
-import ./search { Pattern }
 
 // Blanks lead down from this figure to a group, which could take another member.
 spec fn can_take(report: Report) -> Bool {

@@ -1,9 +1,9 @@
 // Proves that the best pattern has no blank to spare, by making a lighter one from any that has.
 // None of this is ever run.
 
-import ./figures { Figure }
-import ./nodes { Node }
-import ./search { Pattern, can_give, is_sound, rival_of, weight, weight_of_parts }
+import ../../figures { Figure }
+import ../../nodes { Node }
+import ../search { Pattern, can_give, is_sound, rival_of, weight, weight_of_parts }
 import ./sketches { Sketch, sketch_of }
 
 // The nodes are those of a sound tree, and the pattern is the best for them.

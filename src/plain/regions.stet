@@ -1,9 +1,9 @@
 // Splits a tree's blanks into regions. A member can move unnoticed within a region, and never
 // between two of them.
 
-import ./layouts { Entry, Layout }
-import ./nodes { Node }
-import ./sketches { sketch_of }
+import ../nodes { Node }
+import ./proofs/layouts { Entry, Layout }
+import ./proofs/sketches { sketch_of }
 
 // The blanks that are joined to one shown total, or to the outside, by other blanks.
 pub data Region {

@@ -13,10 +13,10 @@
 // into such moves. And a total only needs to know whether each part is shown, blank or able to
 // give. So the best pattern of each kind, found from the groups upward, leads to the best overall.
 
-part search_prices
+part proofs/search_prices
 
-import ./nodes { Node }
-import ./places
+import ../nodes { Node }
+import ../places
 
 // Among patterns of equal cost, the one with fewer blanks wins, so that no blank is needless even
 // if it's free. No tree is large enough for its costs to overflow an i128.

@@ -1,15 +1,15 @@
 // Works out what a reader can: the least and the greatest value that each figure has in any table
 // that fits a report and keeps the known limits.
 
+import ../../reports { Report }
+import ../figures { Figure }
+import ../places { Place }
+import ../spec/range_safety
+import ../spec/safety
 import ./cells { Cell }
-import ./exactness { span_of, spans_of }
-import ./figures { Figure }
-import ./places { Place }
-import ./range_safety
-import ../reports { Report }
-import ./safety
-import ./spans
-import ./verdicts { clears, is_truthful }
+import ./proofs/exactness { span_of, spans_of }
+import ./proofs/spans
+import ./proofs/verdicts { clears, is_truthful }
 
 // A figure could be any whole number within its bounds. `greatest` is none if it has no greatest.
 // Limits can add up to more than an Int holds.

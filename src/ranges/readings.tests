@@ -1,5 +1,5 @@
+import ../samples { asked, group, total }
 import ./cells { Limits, Range }
-import ./samples { asked, group, total }
 
 // Withholds all but the figures that must be shown.
 fn fullest_reading(root: Figure, cell: Cell) -> Reading {

@@ -1,6 +1,6 @@
+import ../figures { Figure }
+import ../samples { asked, group, total }
 import ./cells { Limits, Range }
-import ./figures { Figure }
-import ./samples { asked, group, total }
 
 fn blank_rows(root: Figure, range: Range?, known: [(Str, Limits)] = []) -> List<Int> {
   is_blank = cheap_blanks(asked(root, range, known))

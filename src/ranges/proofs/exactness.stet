@@ -1,11 +1,11 @@
 // Proves that a reading is exact: a figure has a value in some possible table just when that value
 // is within its bounds. None of this is ever run.
 
-import ./cells { Cell }
-import ./range_safety { has_path, is_possible, value_at }
-import ./readings { Bounds, Reading }
-import ../reports { Report }
-import ./safety { Table }
+import ../../../reports { Report }
+import ../../spec/range_safety { has_path, is_possible, value_at }
+import ../../spec/safety { Table }
+import ../cells { Cell }
+import ../readings { Bounds, Reading }
 import ./spans { Span, holds, just, total }
 
 pub spec fn span_of(bounds: Bounds) -> Span {

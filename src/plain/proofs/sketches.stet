@@ -1,8 +1,8 @@
 // Describes a choice of blanks that has none to spare, which the account relies on. None of this is
 // ever run.
 
-import ./nodes { Node }
-import ./regions { Choice }
+import ../../nodes { Node }
+import ../regions { Choice }
 
 // A tree along with its blanks.
 pub spec data Sketch { is_blank: Bool, is_sensitive: Bool, count: Int, parts: List<Sketch> }

@@ -1,5 +1,5 @@
-import ./figures { Figure }
-import ./samples { group, judged, total }
+import ../figures { Figure }
+import ../samples { group, judged, total }
 
 fn last_names(places: [Place]) -> Text { places.map(place => place.names()[place.depth]).join(" ") }
 

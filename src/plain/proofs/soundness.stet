@@ -1,11 +1,11 @@
 // Carries what's proved of the search's pattern over to the report. None of this is ever run.
 
-import ./figures { Figure }
-import ./nodes { Node }
-import ../reports { Report }
+import ../../../reports { Report }
+import ../../figures { Figure }
+import ../../nodes { Node }
+import ../../spec/safety
+import ../search { Pattern }
 import ./routes
-import ./safety
-import ./search { Pattern }
 
 pub proof fn report_is_routed(figure: Figure, node: Node, pattern: Pattern, report: Report) {
   require figure.is_consistent(), node.stands_for(figure)

@@ -1,9 +1,9 @@
 // Says what it means for a report to protect its ranges against a reader who knows some limits.
 // None of this is ever run.
 
-import ./cells { Cell }
-import ./figures { Figure }
-import ../reports { Report }
+import ../../reports { Report }
+import ../figures { Figure }
+import ../ranges/cells { Cell }
 import ./safety { Path, Table }
 
 // A reader can't rule the table out: it fits the report, and keeps every known limit.

@@ -1,15 +1,15 @@
 // Proves that a reading finds a figure exposed just when it isn't protected, and that no report
 // protects more than the one that withholds all that it may. None of this is ever run.
 
-import ./cells { Cell }
-import ./exactness { is_from_below, is_narrowed, span_at, span_of }
-import ./figures { Figure }
-import ./range_safety {
+import ../../../reports { Report }
+import ../../figures { Figure }
+import ../../spec/range_safety {
   cell_at, has_path, is_possible, is_protected, protects_all, shows_what_it_must, value_at,
 }
-import ./readings { Reading }
-import ../reports { Report }
-import ./safety { Path, Table }
+import ../../spec/safety { Path, Table }
+import ../cells { Cell }
+import ../readings { Reading }
+import ./exactness { is_from_below, is_narrowed, span_at, span_of }
 import ./spans { Span }
 
 // The counts add up and keep their limits, and the report shows only true ones.

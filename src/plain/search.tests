@@ -1,5 +1,5 @@
-import ./figures { Figure }
-import ./samples { group, judged, total }
+import ../figures { Figure }
+import ../samples { group, judged, total }
 
 fn names_of_blanks(figure: Figure, pattern: Pattern) -> List<Text> {
   var names = List<Text>()

@@ -1,7 +1,7 @@
 // The private account of why each blank is there, for a tree with ranges or known limits.
 
+import ../places { Place }
 import ./cells { Cell }
-import ./places { Place }
 import ./readings { Bounds, Reading }
 import ./trimming { Trimmed }
 

@@ -1,8 +1,9 @@
 // A set of rooms, each of which would protect some exposed figure. All that's asked of it is
 // whether any is met, so it drops each goal that can't be met without meeting another.
 //
-// A chain of totals can still leave a goal for each level, and blame.stet keeps a set for each
-// figure. So sets share what they have in common, and a change takes logarithmic time and memory.
+// A chain of totals can still leave a goal for each level, and range_refusal.stet keeps a set for
+// each figure. So sets share what they have in common, and a change takes logarithmic time and
+// memory.
 
 import splitmix
 import ./rooms { Room, no_room }

@@ -1,9 +1,9 @@
 // Proves that a blank can't be worked out if every blank is on a route, as search.stet describes.
 // The proof builds the other table, by moving one member along a route. None of this is ever run.
 
-import ./figures { Figure }
-import ../reports { Report }
-import ./safety { Table, differs_at, fits, is_blank_at, is_uncertain }
+import ../../../reports { Report }
+import ../../figures { Figure }
+import ../../spec/safety { Table, differs_at, fits, is_blank_at, is_uncertain }
 
 // The figures are sound, the report shows only true ones, and every blank is on a route.
 pub spec fn is_routed(figure: Figure, report: Report) -> Bool {

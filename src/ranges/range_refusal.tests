@@ -1,7 +1,7 @@
+import ../figures { Figure }
+import ../samples { asked, group, total }
 import ./cells { Limits, Range }
-import ./figures { Figure }
 import ./readings
-import ./samples { asked, group, total }
 
 fn refusal(root: Figure, range: Range?, known: [(Str, Limits)] = []) -> Impossible {
   cell = asked(root, range, known)

@@ -1,8 +1,8 @@
 // Asks the user's rules for each figure's range and known limits, and checks their answers.
 
-import ./figures { Figure }
-import ./nodes { Cost, Node }
-import ./places { Place }
+import ../figures { Figure }
+import ../nodes { Cost, Node }
+import ../places { Place }
 
 // A reader mustn't be able to tell that a figure is above `low`, or that it's below `high`.
 pub data Range { low: Int, high: Int }
