@@ -6,11 +6,11 @@ import ./labels { label_in_place }
 // It tells figures apart even if they have the same names. `depth` is 0 for the grand total.
 //
 // Places share their ancestors, so one is cheap to copy however deep it is.
-pub type Place { pub readonly row: Size, pub readonly depth: Size, path: Frozen<Path> }
+pub type Place { pub readonly row: Size, pub readonly depth: Size, path: Frozen<Ancestry> }
 
-type Path { name: Text, above: Frozen<Path>? }
+type Ancestry { name: Text, above: Frozen<Ancestry>? }
 
-Path is Equal
+Ancestry is Equal
 pub Place is Equal
 
 pub Place is Shown {
@@ -20,14 +20,14 @@ pub Place is Shown {
 internal fn top(name: Str) -> Place {
   claim result.row == 0 and result.depth == 0 and result.lineage() == [name]
 
-  Place { row: 0, depth: 0, path: Frozen.of(Path { name, above: none }) }
+  Place { row: 0, depth: 0, path: Frozen.of(Ancestry { name, above: none }) }
 }
 
 internal fn Place.part(self, name: Str, row: Size) -> Place {
   proved require @depth < row
   claim result.row == row and result.depth == @depth + 1 and result.lineage() == @lineage() + [name]
 
-  Place { row, depth: @depth + 1, path: Frozen.of(Path { name, above: @path }) }
+  Place { row, depth: @depth + 1, path: Frozen.of(Ancestry { name, above: @path }) }
 }
 
 // Returns the names that lead from the grand total down to the figure, including both.
@@ -36,7 +36,7 @@ pub fn Place.names(self) -> List<Text> {
   claim never panics
   claim terminates
 
-  var names = List<Text>(), next: Frozen<Path>? = @path
+  var names = List<Text>(), next: Frozen<Ancestry>? = @path
   while next is some(path) {
     invariant @lineage()
       == if next is some(rest) { rest.value.lineage() + names.reversed() } else { names.reversed() }
@@ -51,7 +51,7 @@ pub fn Place.names(self) -> List<Text> {
 // The names that `names` returns, for claims to use.
 pub spec fn Place.lineage(self) -> [Text] { @path.value.lineage() }
 
-spec fn Path.lineage(self) -> [Text] {
+spec fn Ancestry.lineage(self) -> [Text] {
   if @above is some(above) { above.value.lineage() + [@name] } else { [@name] }
 }
 

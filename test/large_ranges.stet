@@ -32,7 +32,7 @@ fn with_range(root: Figure, high: Int) -> Sheet {
   sheet
 }
 
-// Costs, ranges and limits all differ, so that few drafts beat each other.
+// Costs, ranges and limits all differ, so that few candidates beat each other.
 fn uneven(edit rng: random.Rng, root: Figure, reach: Int) -> Sheet {
   var sheet = sheet_for(root)
   for edit line in sheet.lines[1..] { line.cost = :points(rng.below(1000)) }

@@ -3,7 +3,7 @@
 
 import ../nodes { Node }
 import ../places { Place }
-import ./regions { Region, Span }
+import ./regions { Region, Extent }
 
 // Both lists are in the order of the tree's rows.
 pub data Impossible {
@@ -49,11 +49,11 @@ fn Impossible.add_shown_outright(edit self, node: Node) {
 
 // For each figure that leaks, this blames a set that gives it away and has nothing to spare.
 fn Impossible.add_leaks(edit self, region: Region) {
-  proved require region.has_spans_in_range()
+  proved require region.has_extents_in_range()
 
   has_members = region.groups.any(group => group.count > 0)
   var is_summed = List.filled(region.floor.size, false), summed_until: Size = 0
-  var under_remainder: Span? = none, leaks_by_emptiness = false
+  var under_remainder: Extent? = none, leaks_by_emptiness = false
 
   for blank in region.blanks {
     if not blank.node.is_sensitive { continue }
@@ -81,7 +81,7 @@ fn Impossible.add_leaks(edit self, region: Region) {
   // If the floor uses up the whole ceiling, each blank group has to be 0. A reader doesn't need the
   // floor's own zeros to see that.
   for at, node in region.floor {
-    is_subtracted = under_remainder is some(span) and not span.has(at)
+    is_subtracted = under_remainder is some(extent) and not extent.has(at)
     if is_summed[at] or is_subtracted or (leaks_by_emptiness and node.count > 0) {
       @must_show.push(node.place)
     }

@@ -17,14 +17,15 @@ pub data Region {
   floor: List<read Node> = [],
 }
 
-// A blank, and the stretches of its region's lists that are at or under it.
-pub data Member { node: read Node, groups: Span, floor: Span }
+// A blank, and the extents of its region's lists that are at or under it.
+pub data Member { node: read Node, groups: Extent, floor: Extent }
 
-pub data Span { start: Size, end: Size }
+// The positions `start..end` of a list.
+pub data Extent { start: Size, end: Size }
 
-pub fn Span.size(self) -> Int { @end - @start }
+pub fn Extent.size(self) -> Int { @end - @start }
 
-pub fn Span.has(self, at: Int) -> Bool { @start <= at < @end }
+pub fn Extent.has(self, at: Int) -> Bool { @start <= at < @end }
 
 // Says which figures are blank. It's a value and not a closure, so that proofs can name it.
 pub type Choice = by_row([Bool]) | wherever_allowed
@@ -40,7 +41,7 @@ pub fn Choice.is_blank(self, node: Node) -> Bool {
 pub fn regions_of(root: Node, choice: Choice) -> List<Region> {
   spec sketch = sketch_of(root, choice)
 
-  claim every region in result { region.has_spans_in_range() }
+  claim every region in result { region.has_extents_in_range() }
   claim if sketch.is_minimal() {
     every region in result { region.is_explainable() }
   }
@@ -60,13 +61,13 @@ pub fn regions_of(root: Node, choice: Choice) -> List<Region> {
 // Adds the region of each shown total that's at or under this node, and has a blank part.
 fn add_inner_regions(edit regions: List<Region>, node: Node, choice: Choice) {
   from node
-  proved require every region in regions { region.has_spans_in_range() }
+  proved require every region in regions { region.has_extents_in_range() }
   spec sketch = sketch_of(node, choice)
   spec stays_explainable = sketch.is_routed()
     and (sketch.is_lean(true) or sketch.is_lean(false))
     and every region in old regions { region.is_explainable() }
 
-  claim every region in regions { region.has_spans_in_range() }
+  claim every region in regions { region.has_extents_in_range() }
   claim if stays_explainable {
     every region in regions { region.is_explainable() }
   }
@@ -86,10 +87,10 @@ fn add_inner_regions(edit regions: List<Region>, node: Node, choice: Choice) {
 
 fn Region.gather(edit self, node: Node, choice: Choice) {
   from node
-  proved require @has_spans_in_range()
+  proved require @has_extents_in_range()
   spec sketch = sketch_of(node, choice)
 
-  claim @has_spans_in_range() and @floor.size >= old @floor.size
+  claim @has_extents_in_range() and @floor.size >= old @floor.size
   claim @extends(old self, layouts.entries_of(sketch, old @groups.size), layouts.counts_of(sketch))
 
   if not choice.is_blank(node) { return @floor.push(node) }
@@ -97,8 +98,8 @@ fn Region.gather(edit self, node: Node, choice: Choice) {
   at = @blanks.size
   @blanks.push(Member {
     node,
-    groups: Span { start: @groups.size, end: @groups.size },
-    floor: Span { start: @floor.size, end: @floor.size },
+    groups: Extent { start: @groups.size, end: @groups.size },
+    floor: Extent { start: @floor.size, end: @floor.size },
   })
 
   if node.parts.is_empty() { @groups.push(node) }
@@ -110,10 +111,10 @@ fn Region.gather(edit self, node: Node, choice: Choice) {
 
 fn Region.gather_parts(edit self, node: Node, choice: Choice) {
   from node
-  proved require @has_spans_in_range()
+  proved require @has_extents_in_range()
   spec sketch = sketch_of(node, choice)
 
-  claim @has_spans_in_range() and @floor.size >= old @floor.size
+  claim @has_extents_in_range() and @floor.size >= old @floor.size
   claim @extends(
     old self,
     layouts.entries_under(sketch, old @groups.size, node.parts.size),
@@ -144,6 +145,6 @@ pub spec fn Region.is_explainable(self) -> Bool {
   @layout().is_explainable(is_closed: @ceiling is not none)
 }
 
-pub spec fn Region.has_spans_in_range(self) -> Bool {
+pub spec fn Region.has_extents_in_range(self) -> Bool {
   every blank in @blanks { blank.floor.end <= @floor.size }
 }

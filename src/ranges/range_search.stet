@@ -2,25 +2,26 @@
 //
 // Covering a range with siblings is a knapsack problem, so finding the very cheapest could take far
 // too long. This works from the groups upward, and takes in a total's parts one at a time. At each
-// step it keeps the drafts that no cheaper one is as good as. If those are few, that's exact. If
-// there are too many, it keeps a sample, unless the tree is small.
+// step it keeps the candidates that no cheaper one is as good as. If those are few, that's exact.
+// If there are too many, it keeps a sample, unless the tree is small.
 
 import ./branches { Branch, no_branch, open_end }
 import ./cells { Cell }
 import ./rooms { Room, no_room, widest_room }
 
-// How many drafts are kept at each step. On large surveys, four times as many saved under 1% of the
-// cost, and took up to 40 times as long.
+// How many candidates are kept at each step. On large surveys, four times as many saved under 1% of
+// the cost, and took up to 40 times as long.
 const usual_width = 16
 
-// A tree of up to this many figures keeps every draft, and so gets the very cheapest blanks.
+// A tree of up to this many figures keeps every candidate, and so gets the very cheapest blanks.
 const largest_exact_tree = 12
 
-// A set of blanks is a row, or the union of two earlier sets. So drafts share what they agree on.
+// A set of blanks is a row, or the union of two earlier sets. So candidates share their common
+// blanks.
 type Blanks = row(Size) | union(Size, Size)
 
 // One choice of blanks for a branch. Its blanks are those of up to two of the search's `sets`.
-data Draft { cost: i128, branch: Branch, blanks: Size? = none, more_blanks: Size? = none }
+data Candidate { cost: i128, branch: Branch, blanks: Size? = none, more_blanks: Size? = none }
 
 type Search {
   width: Int,
@@ -35,7 +36,7 @@ pub fn cheap_blanks(root: Cell) -> List<Bool> {
   width = if rows <= largest_exact_tree { 1 << rows } else { usual_width }
   var search = Search { width, reach: List.filled(rows, no_room) }
   search.find_reach(root)
-  cheapest = search.drafts_for(root, wanted: no_room).first() else panic("some choice is safe")
+  cheapest = search.candidates_for(root, wanted: no_room).first() else panic("some choice is safe")
   search.rows_in(cheapest.blanks)
 }
 
@@ -72,39 +73,42 @@ fn Search.reach_of_parts(self, cell: Cell) -> Room {
   reach
 }
 
-// Returns the drafts for a figure and all under it, cheapest first. The rest of the tree has no use
-// for more room than `wanted`, so drafts aren't told apart by that.
-fn Search.drafts_for(edit self, cell: Cell, wanted: Room) -> List<Draft> {
+// Returns the candidates for a figure and all under it, cheapest first. The rest of the tree has no
+// use for more room than `wanted`, so candidates aren't told apart by that.
+fn Search.candidates_for(edit self, cell: Cell, wanted: Room) -> List<Candidate> {
   wanted_of_parts = wanted.within(widest_room(cell))
     .or_more(own_reach(cell))
     .or_more(@reach_of_parts(cell).reversed())
 
-  var parts = List<List<Draft>>()
-  for part in cell.parts { parts.push(@drafts_for(part, wanted_of_parts)) }
-  parts.sort_by(drafts => turn_of(drafts))
+  var parts = List<List<Candidate>>()
+  for part in cell.parts { parts.push(@candidates_for(part, wanted_of_parts)) }
+  parts.sort_by(candidates => turn_of(candidates))
 
-  var under: List<Draft> = [
-    Draft { cost: 0, branch: if parts.is_empty() { open_end } else { no_branch } },
+  var under: List<Candidate> = [
+    Candidate { cost: 0, branch: if parts.is_empty() { open_end } else { no_branch } },
   ]
-  for drafts in parts { under = @best_of(pairs_of(under, drafts), wanted_of_parts) }
+  for candidates in parts {
+    under = @best_of(pairs_of(under, candidates), wanted_of_parts)
+  }
+
   @best_of(@topped(under, cell), wanted)
 }
 
-// Parts that need room go first, and then those whose room is the best value. So the draft that
-// withholds all that it can, which is always kept, makes the greedy choice in a wide total.
-fn turn_of(drafts: [Draft]) -> (Bool, F64) {
-  (cheapest, roomiest) = (drafts[0], drafts[drafts.size - 1])
+// Parts that need room go first, and then those whose room is the best value. So the candidate
+// that withholds all that it can, which is always kept, makes the greedy choice in a wide total.
+fn turn_of(candidates: [Candidate]) -> (Bool, F64) {
+  (cheapest, roomiest) = (candidates[0], candidates[candidates.size - 1])
   room = roomiest.branch.room.up + roomiest.branch.room.down
   price = if room == 0 { 0.0 } else { F64(roomiest.cost - cheapest.cost) / F64(room) }
   (cheapest.branch.needy_row() is none, price)
 }
 
-// The order here has a tie go to the draft that withholds the earlier part.
-fn pairs_of(earlier: [Draft], later: [Draft]) -> List<Draft> {
-  var pairs = List<Draft>()
+// The order here has a tie go to the candidate that withholds the earlier part.
+fn pairs_of(earlier: [Candidate], later: [Candidate]) -> List<Candidate> {
+  var pairs = List<Candidate>()
   for second in later {
     for first in earlier {
-      pairs.push(Draft {
+      pairs.push(Candidate {
         cost: first.cost + second.cost,
         branch: first.branch.beside(second.branch),
         blanks: first.blanks,
@@ -116,53 +120,58 @@ fn pairs_of(earlier: [Draft], later: [Draft]) -> List<Draft> {
   pairs
 }
 
-// Puts the figure itself above each draft of its parts, both shown and blank.
-fn Search.topped(edit self, under: [Draft], cell: Cell) -> List<Draft> {
-  var drafts = List<Draft>()
-  for draft in under {
-    branch = draft.branch.up_through(cell, is_blank: false) else continue
-    drafts.push(Draft { ..draft, branch })
+// Puts the figure itself above each candidate of its parts, both shown and blank.
+fn Search.topped(edit self, under: [Candidate], cell: Cell) -> List<Candidate> {
+  var candidates = List<Candidate>()
+  for candidate in under {
+    branch = candidate.branch.up_through(cell, is_blank: false) else continue
+    candidates.push(Candidate { ..candidate, branch })
   }
 
-  :points(points) = cell.cost else return drafts
+  :points(points) = cell.cost else return candidates
   own = @add_set(:row(cell.place.row))
-  for draft in under {
-    branch = draft.branch.up_through(cell, is_blank: true) else continue
-    drafts.push(Draft { cost: draft.cost + points, branch, blanks: draft.blanks, more_blanks: own })
+  for candidate in under {
+    branch = candidate.branch.up_through(cell, is_blank: true) else continue
+    candidates.push(Candidate {
+      cost: candidate.cost + points,
+      branch,
+      blanks: candidate.blanks,
+      more_blanks: own,
+    })
   }
 
-  drafts
+  candidates
 }
 
-// Returns the drafts that are worth keeping, cheapest first, each with its blanks in one set.
-fn Search.best_of(edit self, take drafts: List<Draft>, wanted: Room) -> List<Draft> {
-  drafts.sort_by(draft => draft.cost)
+// Returns the candidates that are worth keeping, cheapest first, each with its blanks in one set.
+fn Search.best_of(edit self, take candidates: List<Candidate>, wanted: Room) -> List<Candidate> {
+  candidates.sort_by(candidate => candidate.cost)
 
-  var unbeaten = List<Draft>()
-  for draft in drafts {
-    branch = draft.branch.ignoring_room_beyond(wanted)
+  var unbeaten = List<Candidate>()
+  for candidate in candidates {
+    branch = candidate.branch.ignoring_room_beyond(wanted)
     if unbeaten.find_last_where(rival => rival.branch.is_as_good_as(branch)) is not none {
       continue
     }
 
     while unbeaten.last() is some(rival)
-        and rival.cost == draft.cost
+        and rival.cost == candidate.cost
         and branch.is_as_good_as(rival.branch) {
       _ = unbeaten.pop()
     }
 
-    unbeaten.push(Draft { ..draft, branch })
+    unbeaten.push(Candidate { ..candidate, branch })
   }
 
-  var kept = List<Draft>()
-  for draft in sample_of(unbeaten, @width) {
-    blanks = if draft.blanks is some(first) and draft.more_blanks is some(second) {
+  var kept = List<Candidate>()
+  for candidate in sample_of(unbeaten, @width) {
+    blanks = if candidate.blanks is some(first) and candidate.more_blanks is some(second) {
       @add_set(:union(first, second))
     } else {
-      draft.blanks else draft.more_blanks
+      candidate.blanks else candidate.more_blanks
     }
 
-    kept.push(Draft { cost: draft.cost, branch: draft.branch, blanks })
+    kept.push(Candidate { cost: candidate.cost, branch: candidate.branch, blanks })
   }
 
   kept
@@ -170,15 +179,15 @@ fn Search.best_of(edit self, take drafts: List<Draft>, wanted: Room) -> List<Dra
 
 // Picks evenly from the cheapest to the dearest, and adds the cheapest that needs nothing. The
 // dearest is as good as withholding everything, so keeping it means that the search can't fail.
-fn sample_of(take drafts: List<Draft>, width: Int) -> List<Draft> {
-  if drafts.size <= width { return drafts }
+fn sample_of(take candidates: List<Candidate>, width: Int) -> List<Candidate> {
+  if candidates.size <= width { return candidates }
 
-  var picks = List.filled_by(width - 1, pick => pick * (drafts.size - 1) / (width - 2))
-  if drafts.find_where(draft => draft.branch.needy_row() is none) is some(at) {
+  var picks = List.filled_by(width - 1, pick => pick * (candidates.size - 1) / (width - 2))
+  if candidates.find_where(candidate => candidate.branch.needy_row() is none) is some(at) {
     picks.push_unique(at)
   }
 
-  picks.sorted().map(at => drafts[at])
+  picks.sorted().map(at => candidates[at])
 }
 
 fn Search.add_set(edit self, blanks: Blanks) -> Size {

@@ -35,7 +35,7 @@ test "a sibling whose limits leave it too little room is passed over" {
   expect blank_rows(root, Range { low: 1, high: 5 }, [("b", Limits { at_most: 7 })]) == [1, 3]
 }
 
-test "a range that needs every sibling is covered, however many drafts are dropped on the way" {
+test "a range that needs every sibling is covered, however many candidates are dropped on the way" {
   counts = List.filled_by(60, at => 1 + at * at)
   expect blank_rows(after_a_secret(counts), Range { low: 0, high: 1 + counts.sum() }).size == 61
 }

@@ -16,31 +16,31 @@ spec fn can_take(report: Report) -> Bool {
 }
 
 // Says whether the rest of the tree could make up for it if a figure were larger, or smaller.
-spec data Room { may_rise: Bool, may_fall: Bool }
+spec data Leeway { may_rise: Bool, may_fall: Bool }
 
-spec fn rises(report: Report, room: Room) -> Bool { room.may_rise and can_take(report) }
+spec fn rises(report: Report, leeway: Leeway) -> Bool { leeway.may_rise and can_take(report) }
 
-spec fn falls(figure: Figure, report: Report, room: Room) -> Bool {
-  room.may_fall and can_give(figure, report)
+spec fn falls(figure: Figure, report: Report, leeway: Leeway) -> Bool {
+  leeway.may_fall and can_give(figure, report)
 }
 
 // A part can change along with its total, or else against a sibling.
-spec fn room_of_part(figure: Figure, report: Report, room: Room, at: Int) -> Room {
+spec fn leeway_of_part(figure: Figure, report: Report, leeway: Leeway, at: Int) -> Leeway {
   require report.parts.size == figure.parts.size
 
   size = figure.parts.size
-  Room {
-    may_rise: rises(report, room) or any other in 0..size {
+  Leeway {
+    may_rise: rises(report, leeway) or any other in 0..size {
       other != at and can_give(figure.parts[other], report.parts[other])
     },
-    may_fall: falls(figure, report, room)
+    may_fall: falls(figure, report, leeway)
       or any other in 0..size { other != at and can_take(report.parts[other]) },
   }
 }
 
 // The pattern has just those of the report's blanks that could rise or fall.
-spec fn is_trimmed(pattern: Pattern, figure: Figure, report: Report, room: Room) -> Bool {
-  pattern.is_blank == (rises(report, room) or falls(figure, report, room))
+spec fn is_trimmed(pattern: Pattern, figure: Figure, report: Report, leeway: Leeway) -> Bool {
+  pattern.is_blank == (rises(report, leeway) or falls(figure, report, leeway))
     and report.parts.size == figure.parts.size
     and pattern.parts.size == figure.parts.size
     and every at in 0..figure.parts.size {
@@ -48,14 +48,14 @@ spec fn is_trimmed(pattern: Pattern, figure: Figure, report: Report, room: Room)
         pattern.parts[at].value,
         figure.parts[at],
         report.parts[at],
-        room_of_part(figure, report, room, at),
+        leeway_of_part(figure, report, leeway, at),
       )
     }
 }
 
-spec fn trimmed(figure: Figure, report: Report, room: Room) -> Pattern {
+spec fn trimmed(figure: Figure, report: Report, leeway: Leeway) -> Pattern {
   require is_faithful(figure, report)
-  claim is_trimmed(result, figure, report, room)
+  claim is_trimmed(result, figure, report, leeway)
 
   var parts = List<Frozen<Pattern>>()
   for at, part in figure.parts {
@@ -64,14 +64,16 @@ spec fn trimmed(figure: Figure, report: Report, room: Room) -> Pattern {
         parts[i].value,
         figure.parts[i],
         report.parts[i],
-        room_of_part(figure, report, room, i),
+        leeway_of_part(figure, report, leeway, i),
       )
     }
 
-    parts.push(Frozen.of(trimmed(part, report.parts[at], room_of_part(figure, report, room, at))))
+    parts.push(
+      Frozen.of(trimmed(part, report.parts[at], leeway_of_part(figure, report, leeway, at)))
+    )
   }
 
-  search.rival_of(rises(report, room) or falls(figure, report, room), parts)
+  search.rival_of(rises(report, leeway) or falls(figure, report, leeway), parts)
 }
 
 // A table can only make a figure larger if it can take a member, or smaller if it can give one.
@@ -95,7 +97,7 @@ spec fn is_withheld_at(pattern: Pattern, path: [Int]) -> Bool {
   0 <= path[0] < pattern.parts.size and is_withheld_at(pattern.parts[path[0]].value, path[1..])
 }
 
-spec fn Room.allows(self, change: Int) -> Bool {
+spec fn Leeway.allows(self, change: Int) -> Bool {
   (change <= 0 or @may_rise) and (change >= 0 or @may_fall)
 }
 
@@ -104,37 +106,37 @@ proof fn doubt_is_kept(
   table: Table,
   figure: Figure,
   report: Report,
-  room: Room,
+  leeway: Leeway,
   pattern: Pattern,
   path: [Int],
 ) {
   require figure.is_consistent(),
     is_faithful(figure, report),
-    is_trimmed(pattern, figure, report, room)
+    is_trimmed(pattern, figure, report, leeway)
   require fits(table, report),
     differs_at(table, figure, path),
-    room.allows(table.count - figure.count)
+    leeway.allows(table.count - figure.count)
   claim is_withheld_at(pattern, path)
 
   change_needs_blanks(table, figure, report)
   if path.size > 0 {
     at = path[0]
-    part_has_room(table, figure, report, room, at)
+    part_has_leeway(table, figure, report, leeway, at)
     doubt_is_kept(
       table.parts[at],
       figure.parts[at],
       report.parts[at],
-      room_of_part(figure, report, room, at),
+      leeway_of_part(figure, report, leeway, at),
       pattern.parts[at].value,
       path[1..],
     )
   }
 }
 
-proof fn part_has_room(table: Table, figure: Figure, report: Report, room: Room, at: Int) {
+proof fn part_has_leeway(table: Table, figure: Figure, report: Report, leeway: Leeway, at: Int) {
   require figure.is_consistent(), is_faithful(figure, report), fits(table, report)
-  require room.allows(table.count - figure.count), 0 <= at < figure.parts.size
-  claim room_of_part(figure, report, room, at)
+  require leeway.allows(table.count - figure.count), 0 <= at < figure.parts.size
+  claim leeway_of_part(figure, report, leeway, at)
     .allows(table.parts[at].count - figure.parts[at].count)
 
   prove every other in 0..figure.parts.size {
@@ -160,11 +162,11 @@ spec fn path_to_shown(
   node: Node,
   figure: Figure,
   report: Report,
-  room: Room,
+  leeway: Leeway,
   pattern: Pattern,
 ) -> [Int] {
   require node.stands_for(figure),
-    is_trimmed(pattern, figure, report, room),
+    is_trimmed(pattern, figure, report, leeway),
     not withholds_sensitive(node, pattern)
   claim is_sensitive_at(node, result) and not is_withheld_at(pattern, result)
 
@@ -176,7 +178,7 @@ spec fn path_to_shown(
         part,
         figure.parts[at],
         report.parts[at],
-        room_of_part(figure, report, room, at),
+        leeway_of_part(figure, report, leeway, at),
         pattern.parts[at].value,
       )
     }
@@ -189,20 +191,20 @@ proof fn trimmed_is_sound(
   node: Node,
   figure: Figure,
   report: Report,
-  room: Room,
+  leeway: Leeway,
   pattern: Pattern,
 ) {
   require node.stands_for(figure), obeys(node, report)
-  require is_trimmed(pattern, figure, report, room), withholds_sensitive(node, pattern)
+  require is_trimmed(pattern, figure, report, leeway), withholds_sensitive(node, pattern)
   claim search.is_sound(node, pattern)
-  claim if falls(figure, report, room) { search.can_give(node, pattern) }
+  claim if falls(figure, report, leeway) { search.can_give(node, pattern) }
 
   prove every at in 0..node.parts.size {
     search.is_sound(node.parts[at], pattern.parts[at].value)
       and pattern.parts[at].is_blank
-        == (rises(report.parts[at], room_of_part(figure, report, room, at))
-          or falls(figure.parts[at], report.parts[at], room_of_part(figure, report, room, at)))
-      and if falls(figure.parts[at], report.parts[at], room_of_part(figure, report, room, at)) {
+        == (rises(report.parts[at], leeway_of_part(figure, report, leeway, at))
+          or falls(figure.parts[at], report.parts[at], leeway_of_part(figure, report, leeway, at)))
+      and if falls(figure.parts[at], report.parts[at], leeway_of_part(figure, report, leeway, at)) {
         search.can_give(node.parts[at], pattern.parts[at].value)
       }
   } by {
@@ -210,7 +212,7 @@ proof fn trimmed_is_sound(
       node.parts[at],
       figure.parts[at],
       report.parts[at],
-      room_of_part(figure, report, room, at),
+      leeway_of_part(figure, report, leeway, at),
       pattern.parts[at].value,
     )
   }
@@ -221,10 +223,10 @@ proof fn trimmed_is_lighter(
   node: Node,
   figure: Figure,
   report: Report,
-  room: Room,
+  leeway: Leeway,
   pattern: Pattern,
 ) {
-  require node.stands_for(figure), is_trimmed(pattern, figure, report, room)
+  require node.stands_for(figure), is_trimmed(pattern, figure, report, leeway)
   claim search.weight(node, pattern) <= losses.weight_of(safety.loss(node, report))
 
   prove every at in 0..node.parts.size {
@@ -235,7 +237,7 @@ proof fn trimmed_is_lighter(
       node.parts[at],
       figure.parts[at],
       report.parts[at],
-      room_of_part(figure, report, room, at),
+      leeway_of_part(figure, report, leeway, at),
       pattern.parts[at].value,
     )
   }
@@ -251,21 +253,21 @@ pub spec fn pattern_within(node: Node, figure: Figure, report: Report) -> Patter
   claim search.is_sound(node, result)
   claim search.weight(node, result) <= losses.weight_of(safety.loss(node, report))
 
-  room = Room { may_rise: true, may_fall: true }
-  pattern = trimmed(figure, report, room)
+  leeway = Leeway { may_rise: true, may_fall: true }
+  pattern = trimmed(figure, report, leeway)
   prove withholds_sensitive(node, pattern) by {
     if not withholds_sensitive(node, pattern) {
-      path = path_to_shown(node, figure, report, room, pattern)
+      path = path_to_shown(node, figure, report, leeway, pattern)
       prove safety.is_uncertain(figure, report, safety.Path { steps: path }.steps)
       prove every table: Table {
         not (fits(table, report) and differs_at(table, figure, path))
       } by {
-        doubt_is_kept(table, figure, report, room, pattern, path)
+        doubt_is_kept(table, figure, report, leeway, pattern, path)
       }
     }
   }
 
-  proof trimmed_is_sound(node, figure, report, room, pattern)
-  proof trimmed_is_lighter(node, figure, report, room, pattern)
+  proof trimmed_is_sound(node, figure, report, leeway, pattern)
+  proof trimmed_is_lighter(node, figure, report, leeway, pattern)
   pattern
 }

@@ -3,7 +3,7 @@
 
 import ./sketches { Sketch }
 
-// A blank, and the stretch of its region's groups that's at or under it.
+// A blank, and the extent of its region's groups that's at or under it.
 pub spec data Entry { is_sensitive: Bool, start: Int, end: Int }
 
 // A region's blanks, and the counts of its groups.
@@ -46,10 +46,10 @@ pub spec fn entries_under(sketch: Sketch, start: Int, count: Int) -> [Entry] {
 // What the account needs of a region. It's closed if there's a shown total above it.
 pub spec fn Layout.is_explainable(self, is_closed: Bool) -> Bool {
   all = @whole()
-  @has_spans_in(all)
+  @has_extents_in(all)
     and @has_secret_in(all)
     and (not is_closed
-      or (@has_member_in(all) and every entry in @entries { not entry.spans(0, all.end) }))
+      or (@has_member_in(all) and every entry in @entries { not entry.has_extent(0, all.end) }))
     and every i, entry in @entries {
       @is_justified(i)
         or (is_closed and (@has_every_member(entry, all) or @has_secret_opposite(entry)))
@@ -63,9 +63,9 @@ pub spec fn Layout.whole(self) -> Stretch {
   Stretch { first: 0, last: @entries.size, start: 0, end: @counts.size }
 }
 
-pub spec fn Entry.spans(self, start: Int, end: Int) -> Bool { @start == start and @end == end }
+pub spec fn Entry.has_extent(self, start: Int, end: Int) -> Bool { @start == start and @end == end }
 
-pub spec fn Layout.has_spans_in(self, stretch: Stretch) -> Bool {
+pub spec fn Layout.has_extents_in(self, stretch: Stretch) -> Bool {
   every i, entry in @entries {
     if stretch.first <= i < stretch.last { stretch.start <= entry.start < entry.end <= stretch.end }
   }
@@ -80,7 +80,7 @@ pub spec fn Layout.has_member_in(self, stretch: Stretch) -> Bool {
 }
 
 pub spec fn Layout.has_secret_over(self, start: Int, end: Int) -> Bool {
-  any entry in @entries { entry.is_sensitive and entry.spans(start, end) }
+  any entry in @entries { entry.is_sensitive and entry.has_extent(start, end) }
 }
 
 // A sensitive figure has just the groups that this entry hasn't.
@@ -128,7 +128,7 @@ pub proof fn inner_is_explainable(layout: Layout, sketch: Sketch, is_fed: Bool) 
 
   parts_are_described(layout, all, sketch, is_fed, tiles)
   a_part_has_secret(sketch, is_fed)
-  prove every i, entry in layout.entries { not entry.spans(0, all.end) } by {
+  prove every i, entry in layout.entries { not entry.has_extent(0, all.end) } by {
     if tiles.find_where(tile => tile.first <= i < tile.last) is some(at) {
       prove not sketch.has_only(at, at)
       prove any other in 0..tiles.size { other != at and tiles[other].start < tiles[other].end }
@@ -208,7 +208,7 @@ spec fn Layout.describes(self, stretch: Stretch, sketch: Sketch, is_fed: Bool) -
   } else {
     stretch.start == stretch.end and stretch.first == stretch.last
   })
-    and @has_spans_in(stretch)
+    and @has_extents_in(stretch)
     and sketch.has_member() == @has_member_in(stretch)
     and (if sketch.has_secret() { @has_secret_in(stretch) })
     and (if sketch.is_pinned() { @has_secret_over(stretch.start, stretch.end) })
@@ -216,7 +216,7 @@ spec fn Layout.describes(self, stretch: Stretch, sketch: Sketch, is_fed: Bool) -
       if stretch.first <= i < stretch.last {
         @is_justified(i)
           or (not is_fed and @has_every_member(entry, stretch))
-          or (sketch.is_bare() and entry.spans(stretch.start, stretch.end))
+          or (sketch.is_bare() and entry.has_extent(stretch.start, stretch.end))
       }
     }
 }
@@ -262,7 +262,7 @@ proof fn parts_are_described(
   tiles: [Stretch],
 ) {
   require layout.describes_parts(stretch, sketch, is_fed, tiles), sketch.is_lean(is_fed)
-  claim layout.has_spans_in(stretch)
+  claim layout.has_extents_in(stretch)
   claim (any part in sketch.parts { part.has_member() }) == layout.has_member_in(stretch)
   claim if any part in sketch.parts { part.has_secret() } { layout.has_secret_in(stretch) }
   claim every i in 0..layout.entries.size {
@@ -281,7 +281,7 @@ spec fn Layout.accounts_for(self, i: Int, stretch: Stretch, sketch: Sketch, is_f
   @is_justified(i)
     or (not (sketch.is_blank and is_fed) and @has_every_member(entry, stretch))
     or if sketch.is_blank {
-      entry.spans(stretch.start, stretch.end)
+      entry.has_extent(stretch.start, stretch.end)
         and every part in sketch.parts { not part.has_secret() }
     } else {
       (entry.start == stretch.start and @has_secret_over(entry.end, stretch.end))
@@ -309,7 +309,7 @@ proof fn entry_is_described(
 
   // The entry is in a bare chain that can't be spared. So that's the only blank part of a blank
   // total, or else it's one of two under a shown total, and the other is pinned.
-  prove sketch.parts[at].is_bare() and layout.entries[i].spans(tiles[at].start, tiles[at].end)
+  prove sketch.parts[at].is_bare() and layout.entries[i].has_extent(tiles[at].start, tiles[at].end)
   if sketch.is_blank { return }
 
   prove every other in 0..tiles.size {
