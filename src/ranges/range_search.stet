@@ -13,18 +13,23 @@ import ./rooms { Room, no_room, widest_room }
 // the cost, and took up to 40 times as long.
 const usual_width = 16
 
-// A tree of up to this many figures keeps every candidate, and so gets the very cheapest blanks.
+// A tree of up to this many figures is never sampled, and so gets the very cheapest blanks.
 const largest_exact_tree = 12
 
 // A set of blanks is a row, or the union of two earlier sets. So candidates share their common
 // blanks.
 type Blanks = row(Size) | union(Size, Size)
 
-// One choice of blanks for a branch. Its blanks are those of up to two of the search's `sets`.
-data Candidate { cost: i128, branch: Branch, blanks: Size? = none, more_blanks: Size? = none }
+// One choice of blanks for a branch. If it has any blanks, they're one of the search's `sets`.
+data Candidate { cost: i128, branch: Branch, blanks: Size? = none }
+
+// A choice that becomes a candidate if it's kept. Most aren't, so until then its two sets of blanks
+// aren't joined.
+data Proposal { cost: i128, branch: Branch, blanks: (Size?, Size?) }
 
 type Search {
-  width: Int,
+  // The most candidates that are kept at each step, or none if there's no limit.
+  width: Int?,
   // By row, the most room that a sensitive figure at or under that figure could need it to have.
   reach: List<Room>,
   sets: List<Blanks> = [],
@@ -33,11 +38,16 @@ type Search {
 // Returns whether each row is blank. There has to be some choice that protects everything.
 pub fn cheap_blanks(root: Cell) -> List<Bool> {
   rows = root.rows()
-  width = if rows <= largest_exact_tree { 1 << rows } else { usual_width }
-  var search = Search { width, reach: List.filled(rows, no_room) }
+  var search = Search { width: width_for(rows), reach: List.filled(rows, no_room) }
   search.find_reach(root)
   cheapest = search.candidates_for(root, wanted: no_room).first() else panic("some choice is safe")
   search.rows_in(cheapest.blanks)
+}
+
+// Only sampling can lose the cheapest choice. A small tree can do without it, since n figures have
+// at most 2^n choices of blanks.
+fn width_for(rows: Int) -> Int? {
+  if rows <= largest_exact_tree { none } else { usual_width }
 }
 
 fn Search.rows_in(self, blanks: Size?) -> List<Bool> {
@@ -103,16 +113,15 @@ fn turn_of(candidates: [Candidate]) -> (Bool, F64) {
   (cheapest.branch.needy_row() is none, price)
 }
 
-// The order here has a tie go to the candidate that withholds the earlier part.
-fn pairs_of(earlier: [Candidate], later: [Candidate]) -> List<Candidate> {
-  var pairs = List<Candidate>()
+// The order here has a tie go to the proposal that withholds the earlier part.
+fn pairs_of(earlier: [Candidate], later: [Candidate]) -> List<Proposal> {
+  var pairs = List<Proposal>()
   for second in later {
     for first in earlier {
-      pairs.push(Candidate {
+      pairs.push(Proposal {
         cost: first.cost + second.cost,
         branch: first.branch.beside(second.branch),
-        blanks: first.blanks,
-        more_blanks: second.blanks,
+        blanks: (first.blanks, second.blanks),
       })
     }
   }
@@ -120,58 +129,49 @@ fn pairs_of(earlier: [Candidate], later: [Candidate]) -> List<Candidate> {
   pairs
 }
 
-// Puts the figure itself above each candidate of its parts, both shown and blank.
-fn Search.topped(edit self, under: [Candidate], cell: Cell) -> List<Candidate> {
-  var candidates = List<Candidate>()
-  for candidate in under {
-    branch = candidate.branch.up_through(cell, is_blank: false) else continue
-    candidates.push(Candidate { ..candidate, branch })
+// Puts the figure itself above each candidate for its parts, both shown and blank.
+fn Search.topped(edit self, under: [Candidate], cell: Cell) -> List<Proposal> {
+  var proposals = List<Proposal>()
+  for parts in under {
+    branch = parts.branch.up_through(cell, is_blank: false) else continue
+    proposals.push(Proposal { cost: parts.cost, branch, blanks: (parts.blanks, none) })
   }
 
-  :points(points) = cell.cost else return candidates
+  :points(points) = cell.cost else return proposals
   own = @add_set(:row(cell.place.row))
-  for candidate in under {
-    branch = candidate.branch.up_through(cell, is_blank: true) else continue
-    candidates.push(Candidate {
-      cost: candidate.cost + points,
-      branch,
-      blanks: candidate.blanks,
-      more_blanks: own,
-    })
+  for parts in under {
+    branch = parts.branch.up_through(cell, is_blank: true) else continue
+    proposals.push(Proposal { cost: parts.cost + points, branch, blanks: (parts.blanks, own) })
   }
 
-  candidates
+  proposals
 }
 
-// Returns the candidates that are worth keeping, cheapest first, each with its blanks in one set.
-fn Search.best_of(edit self, take candidates: List<Candidate>, wanted: Room) -> List<Candidate> {
-  candidates.sort_by(candidate => candidate.cost)
+// Returns the proposals that are worth keeping, cheapest first.
+fn Search.best_of(edit self, take proposals: List<Proposal>, wanted: Room) -> List<Candidate> {
+  proposals.sort_by(proposal => proposal.cost)
 
-  var unbeaten = List<Candidate>()
-  for candidate in candidates {
-    branch = candidate.branch.ignoring_room_beyond(wanted)
+  var unbeaten = List<Proposal>()
+  for proposal in proposals {
+    branch = proposal.branch.ignoring_room_beyond(wanted)
     if unbeaten.find_last_where(rival => rival.branch.is_as_good_as(branch)) is not none {
       continue
     }
 
     while unbeaten.last() is some(rival)
-        and rival.cost == candidate.cost
+        and rival.cost == proposal.cost
         and branch.is_as_good_as(rival.branch) {
       _ = unbeaten.pop()
     }
 
-    unbeaten.push(Candidate { ..candidate, branch })
+    unbeaten.push(Proposal { ..proposal, branch })
   }
 
-  var kept = List<Candidate>()
-  for candidate in sample_of(unbeaten, @width) {
-    blanks = if candidate.blanks is some(first) and candidate.more_blanks is some(second) {
-      @add_set(:union(first, second))
-    } else {
-      candidate.blanks else candidate.more_blanks
-    }
+  if @width is some(width) and unbeaten.size > width { unbeaten = sample_of(unbeaten, width) }
 
-    kept.push(Candidate { cost: candidate.cost, branch: candidate.branch, blanks })
+  var kept = List<Candidate>()
+  for Proposal { cost, branch, blanks } in unbeaten {
+    kept.push(Candidate { cost, branch, blanks: @union_of(blanks.0, blanks.1) })
   }
 
   kept
@@ -179,15 +179,19 @@ fn Search.best_of(edit self, take candidates: List<Candidate>, wanted: Room) -> 
 
 // Picks evenly from the cheapest to the dearest, and adds the cheapest that needs nothing. The
 // dearest is as good as withholding everything, so keeping it means that the search can't fail.
-fn sample_of(take candidates: List<Candidate>, width: Int) -> List<Candidate> {
-  if candidates.size <= width { return candidates }
-
-  var picks = List.filled_by(width - 1, pick => pick * (candidates.size - 1) / (width - 2))
-  if candidates.find_where(candidate => candidate.branch.needy_row() is none) is some(at) {
+fn sample_of(proposals: [Proposal], width: Int) -> List<Proposal> {
+  var picks = List.filled_by(width - 1, pick => pick * (proposals.size - 1) / (width - 2))
+  if proposals.find_where(proposal => proposal.branch.needy_row() is none) is some(at) {
     picks.push_unique(at)
   }
 
-  picks.sorted().map(at => candidates[at])
+  picks.sorted().map(at => proposals[at])
+}
+
+fn Search.union_of(edit self, first: Size?, second: Size?) -> Size? {
+  a = first else return second
+  b = second else return first
+  @add_set(:union(a, b))
 }
 
 fn Search.add_set(edit self, blanks: Blanks) -> Size {
