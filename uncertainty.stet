@@ -101,7 +101,7 @@ fn always_exposed(root: Figure, answers: Cell) -> List<Place> {
     if range_safety.is_acceptable(root, answers, rival) { result.is_empty() }
   }
 
-  fullest = readings.report_with(root, answers, List.filled(answers.rows(), true))
+  fullest = readings.fullest_report(root, answers)
   proof verdicts.faithful_is_truthful(root, answers, fullest)
   prove every rival: Report {
     if range_safety.is_acceptable(root, answers, rival) {

@@ -5,7 +5,7 @@ import ./readings
 
 fn refusal(root: Figure, range: Range?, known: [(Str, Limits)] = []) -> Impossible {
   cell = asked(root, range, known)
-  report = readings.report_with(root, cell, List.filled(cell.rows(), true))
+  report = readings.fullest_report(root, cell)
   explain(cell, readings.exposed_in(cell, readings.read_report(cell, report)))
 }
 

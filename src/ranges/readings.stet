@@ -33,6 +33,14 @@ pub fn report_with(figure: Figure, cell: Cell, is_marked: [Bool]) -> Report {
   Report { name: figure.name, count: if is_blank { none } else { figure.count }, parts }
 }
 
+// Withholds all that may be withheld.
+pub fn fullest_report(figure: Figure, cell: Cell) -> Report {
+  claim safety.is_faithful(figure, result)
+  claim if cell.stands_for(figure) { verdicts.is_fullest(cell, result) }
+
+  report_with(figure, cell, List.filled(cell.rows(), true))
+}
+
 pub fn read_report(cell: Cell, report: Report) -> Reading {
   claim if is_truthful(cell, report) {
     clears(result, cell) == range_safety.protects_all(cell, report)

@@ -1,9 +1,8 @@
 import ../samples { asked, group, total }
 import ./cells { Limits, Range }
 
-// Withholds all but the figures that must be shown.
 fn fullest_reading(root: Figure, cell: Cell) -> Reading {
-  read_report(cell, report_with(root, cell, List.filled(cell.rows(), true)))
+  read_report(cell, fullest_report(root, cell))
 }
 
 fn listed(reading: Reading) -> Text {
