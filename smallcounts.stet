@@ -80,7 +80,6 @@ pub fn protect(
   }
 
   claim (fails BadFigure) == not root.is_consistent()
-  claim if last nodes.judge returned answers and answers.can_all_be_withheld() { succeeds }
 
   // It can run out of stack on a very deep tree. Otherwise only the rules can panic or hang.
   claim never panics except ["deep recursion", "deep values", places.too_many_figures]

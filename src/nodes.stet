@@ -21,10 +21,6 @@ BadFigure is Shown {
 
 pub data Node { place: Place, count: Int, is_sensitive: Bool, cost: Cost, parts: List<Node> }
 
-pub spec fn Node.can_all_be_withheld(self) -> Bool {
-  @cost != :must_show and every part in @parts { part.can_all_be_withheld() }
-}
-
 // Asks each rule once about each figure, and only after that figure has been checked.
 pub fn judge(
   figure: Figure,

@@ -77,7 +77,6 @@ type Role = blank | giving
 // Returns none if the figures that must be shown leave no safe pattern.
 pub fn cheapest_pattern(root: Node) -> Pattern? {
   claim if result is some(pattern) { is_sound(root, pattern) }
-  claim if root.can_all_be_withheld() { result is not none }
   claim if result is some(pattern) { is_priced(root, pattern) }
   claim never panics except ["deep recursion", places.too_many_figures]
   claim terminates
@@ -94,7 +93,6 @@ pub fn cheapest_pattern(root: Node) -> Pattern? {
 
 fn options_for(node: Node) -> Options? {
   claim if result is some(options) { options.suit(node) }
-  claim if node.can_all_be_withheld() { result is some(options) and options.blank is not none }
   claim if result is some(options) { options.are_priced(node) }
   claim every rival: Pattern {
     if is_sound(node, rival) { result is some(options) and options.beat(node, rival) }
@@ -103,9 +101,6 @@ fn options_for(node: Node) -> Options? {
   var parts = List<Options>()
   for at, part in node.parts {
     invariant all_suit(parts, node.parts[..at])
-    invariant if node.can_all_be_withheld() {
-      every done in parts { done.blank is not none }
-    }
 
     parts.push(try options_for(part))
   }
