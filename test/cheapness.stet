@@ -4,8 +4,8 @@
 import random
 import smallcounts { Cost, Figure }
 import uncertainty { Impossible }
-import ../tests/range_audit { Spread }
-import ../tests/reader { Sheet }
+import ../tests/checkers/range_audit { Spread }
+import ../tests/checkers/reader { Sheet }
 
 const trees = 5000
 

@@ -4,9 +4,9 @@ import random
 import smallcounts { Figure }
 import uncertainty { Impossible, Range }
 import unix
-import ../tests/audit { insist, rows_of }
-import ../tests/chains { Kinds }
-import ../tests/range_audit
+import ../tests/checkers/audit { insist, rows_of }
+import ../tests/checkers/range_audit
+import ../tests/helpers/range_chains { Kinds }
 
 const time_limit = 1s
 const memory_limit = 200_000_000
@@ -62,7 +62,10 @@ fn time_to_refuse(levels: Size) -> Duration {
 // Answers as many chains as it takes to make up `deep_levels`.
 fn time_to_answer(kinds: Kinds, levels: Size) -> Duration {
   var rng = random.new(1)
-  all = List.filled_by(deep_levels / levels, _ => chains.random_chain(edit rng, kinds, levels))
+  all = List.filled_by(
+    deep_levels / levels,
+    _ => range_chains.random_chain(edit rng, kinds, levels),
+  )
   start = Clock.monotonic()
   for chain in all {
     _ = range_audit.protect(chain.root, chain.sheet) catch Impossible(_) {}
@@ -90,7 +93,7 @@ fn main() {
     insist(passes_in_three_tries(() => time_to_refuse(levels) < time_limit), "that took too long")
   }
 
-  for kinds in chains.all_kinds() {
+  for kinds in range_chains.all_kinds() {
     insist(passes_in_three_tries(() => keeps_pace(kinds)), "a deep tree is far slower")
   }
 }

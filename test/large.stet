@@ -4,8 +4,8 @@
 
 import random
 import smallcounts { Cost, Figure, Impossible, Report }
-import ../tests/audit { Mix }
-import ../tests/reader { Sheet }
+import ../tests/checkers/audit { Mix }
+import ../tests/checkers/reader { Sheet }
 
 // How many of a refusal's figures are each shown to play a part.
 const blame_sample = 5

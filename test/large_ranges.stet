@@ -4,8 +4,8 @@
 import random
 import smallcounts { Cost, Figure }
 import uncertainty { Impossible, Range }
-import ../tests/range_audit { Spread }
-import ../tests/reader { Sheet }
+import ../tests/checkers/range_audit { Spread }
+import ../tests/checkers/reader { Sheet }
 
 // How many of an answer's covers or blamed figures are each shown to be needed.
 const sample_size = 3

@@ -1,7 +1,7 @@
 import random
 import smallcounts { Account, Cost, Impossible, Move, Place }
-import ./model { Row, World }
-import ./reader { Sheet }
+import ./checkers/model { Row, World }
+import ./checkers/reader { Sheet }
 
 fn check_against_model(world: World) {
   best_price = world.best_price()

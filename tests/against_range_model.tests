@@ -1,9 +1,9 @@
 import random
 import smallcounts { Place }
 import uncertainty { Impossible, Outcome }
-import ./model { bit, has }
-import ./range_model { Survey }
-import ./reader { Sheet }
+import ./checkers/model { bit, has }
+import ./checkers/range_model { Survey }
+import ./checkers/reader { Sheet }
 
 type Answer = usual_blanks | other_blanks | refused
 

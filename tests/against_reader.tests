@@ -1,8 +1,8 @@
 import random
-import ./audit { Mix }
-import ./chains
-import ./range_audit { Spread }
-import ./reader { Sheet }
+import ./checkers/audit { Mix }
+import ./checkers/range_audit { Spread }
+import ./checkers/reader { Sheet }
+import ./helpers/range_chains
 
 test "on trees too large for the model, every reason and every blame is true" (seed: u64) {
   var rng = random.new(seed), protected = 0, refused = 0
@@ -71,8 +71,8 @@ test "the blame is true and near when most figures must be shown" (seed: u64) {
 
 test "every answer is true for chains of totals whose ranges all differ" (seed: u64) {
   var rng = random.new(seed)
-  for kinds in rng.sample(chains.all_kinds(), 10) {
-    chain = chains.random_chain(edit rng, kinds, levels: 1 + rng.below(40))
+  for kinds in rng.sample(range_chains.all_kinds(), 10) {
+    chain = range_chains.random_chain(edit rng, kinds, levels: 1 + rng.below(40))
     _ = range_audit.check(chain.root, chain.sheet, sample_size: chain.sheet.lines.size)
   }
 }

@@ -4,8 +4,8 @@
 import random
 import smallcounts { Figure }
 import uncertainty { Impossible, Range }
-import ./range_audit { Spread }
-import ./reader { Sheet }
+import ./checkers/range_audit { Spread }
+import ./checkers/reader { Sheet }
 
 // Most parts are groups, so that totals are wide.
 // allow(may-not-terminate): each part is smaller than its total.

@@ -4,7 +4,7 @@
 import random
 import smallcounts { Figure }
 import uncertainty { Limits, Range }
-import ./reader { Line, Sheet }
+import ../checkers/reader { Line, Sheet }
 
 // How far each range reaches up, from the top of the chain to the bottom.
 pub type Trend = rising | falling | scattered
