@@ -4,8 +4,12 @@
 import random
 import smallcounts { Cost, Figure }
 import uncertainty { Impossible }
-import ../tests/checkers/range_audit { Spread }
+import ../tests/checkers/audit
+import ../tests/checkers/every_choice
+import ../tests/checkers/range_audit
 import ../tests/checkers/reader { Sheet }
+import ../tests/helpers/random_inputs { Spread }
+import ../tests/helpers/rows { shown_in }
 
 const trees = 5000
 
@@ -42,7 +46,7 @@ fn random_rules(edit rng: random.Rng, root: Figure, costs: Costs) -> Sheet {
   )
 
   if rng.below(4) > 0 { sheet.lines[0].cost = :must_show }
-  range_audit.add_rules(edit rng, edit sheet, Spread {
+  random_inputs.add_rules(edit rng, edit sheet, Spread {
     ranges: [0, 70, 100, 100][rng.below(4)],
     limits: [0, 20, 50][rng.below(3)],
     reach: [4, 10, 30, 100][rng.below(4)],
@@ -52,13 +56,7 @@ fn random_rules(edit rng: random.Rng, root: Figure, costs: Costs) -> Sheet {
 }
 
 fn usual_blanks_are_safe(root: Figure, sheet: Sheet) -> Bool {
-  usual = smallcounts.protect(
-    root,
-    (_, place) => sheet.line_at(place).is_sensitive,
-    (_, place) => sheet.line_at(place).cost,
-  )
-
-  is_shown = range_audit.shown_in(usual.report)
+  is_shown = shown_in(audit.protect(root, sheet).report)
   sheet.exposed_by(row => is_shown[row]).is_empty()
 }
 
@@ -72,7 +70,7 @@ fn excesses(sizes: Sizes, costs: Costs) -> List<F64> {
     outcome = range_audit.protect(root, sheet) catch Impossible(_) { continue }
     if usual_blanks_are_safe(root, sheet) { continue }
 
-    cheapest = range_audit.least_cost(sheet)
+    cheapest = every_choice.least_cost(sheet)
     found.push(F64(outcome.account.total_cost - cheapest) / F64(cheapest))
   }
 

@@ -4,9 +4,11 @@ import random
 import smallcounts { Figure }
 import uncertainty { Impossible, Range }
 import unix
-import ../tests/checkers/audit { insist, rows_of }
 import ../tests/checkers/range_audit
+import ../tests/helpers/checking { insist }
+import ../tests/helpers/random_inputs { cost_in_name, is_named_sensitive }
 import ../tests/helpers/range_chains { Kinds }
+import ../tests/helpers/rows { rows_of }
 
 const time_limit = 1s
 const memory_limit = 200_000_000
@@ -43,8 +45,8 @@ fn time_to_refuse(levels: Size) -> Duration {
   start = Clock.monotonic()
   _ = uncertainty.protect(
     root,
-    (figure, _) => audit.is_marked(figure),
-    (figure, _) => audit.marked_cost(figure),
+    (figure, _) => is_named_sensitive(figure),
+    (figure, _) => cost_in_name(figure),
     range: (figure, _) => Range { low: figure.count / 2, high: 2_000_000 },
   ) catch Impossible(refusal) {
     taken = Clock.monotonic() - start

@@ -4,8 +4,9 @@
 
 import random
 import smallcounts { Cost, Figure, Impossible, Report }
-import ../tests/checkers/audit { Mix }
+import ../tests/checkers/audit
 import ../tests/checkers/reader { Sheet }
+import ../tests/helpers/random_inputs { Mix, random_tree, sheet_from_names }
 
 // How many of a refusal's figures are each shown to play a part.
 const blame_sample = 5
@@ -92,9 +93,8 @@ fn main() {
 
   // These are uneven, and have every kind of reason and of blame.
   for must_show in [0, 40] {
-    root =
-      audit.random_tree(edit rng, size: 200_000, mix: Mix { sensitive: 10, must_show, empty: 70 })
-    if audit.check_random_tree(root, blame_sample) != (must_show == 0) {
+    root = random_tree(edit rng, size: 200_000, mix: Mix { sensitive: 10, must_show, empty: 70 })
+    if audit.check(root, sheet_from_names(root), blame_sample) != (must_show == 0) {
       panic("the wrong tree was refused")
     }
   }

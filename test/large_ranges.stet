@@ -4,8 +4,9 @@
 import random
 import smallcounts { Cost, Figure }
 import uncertainty { Impossible, Range }
-import ../tests/checkers/range_audit { Spread }
+import ../tests/checkers/range_audit
 import ../tests/checkers/reader { Sheet }
+import ../tests/helpers/random_inputs { Spread }
 
 // How many of an answer's covers or blamed figures are each shown to be needed.
 const sample_size = 3
@@ -36,7 +37,7 @@ fn with_range(root: Figure, high: Int) -> Sheet {
 fn uneven(edit rng: random.Rng, root: Figure, reach: Int) -> Sheet {
   var sheet = sheet_for(root)
   for edit line in sheet.lines[1..] { line.cost = :points(rng.below(1000)) }
-  range_audit.add_rules(edit rng, edit sheet, Spread { ranges: 100, limits: 90, reach })
+  random_inputs.add_rules(edit rng, edit sheet, Spread { ranges: 100, limits: 90, reach })
   sheet
 }
 

@@ -1,7 +1,7 @@
 import random
-import ./checkers/audit { Mix }
-import ./checkers/range_audit { Spread }
-import ./checkers/reader { Sheet }
+import ./checkers/audit
+import ./checkers/range_audit
+import ./helpers/random_inputs { Mix, Spread, add_rules, random_tree, sheet_from_names }
 import ./helpers/range_chains
 
 test "on trees too large for the model, every reason and every blame is true" (seed: u64) {
@@ -14,8 +14,9 @@ test "on trees too large for the model, every reason and every blame is true" (s
     }
 
     size = 1 + rng.below(120)
-    root = audit.random_tree(edit rng, size, mix)
-    if audit.check_random_tree(root, sample_size: size) { protected += 1 } else { refused += 1 }
+    root = random_tree(edit rng, size, mix)
+    sheet = sheet_from_names(root)
+    if audit.check(root, sheet, sample_size: size) { protected += 1 } else { refused += 1 }
   }
 
   expect protected > 0 and refused > 0
@@ -37,9 +38,9 @@ test "and so are the bounds, reasons and blame for ranges and limits" (seed: u64
     }
 
     size = 1 + rng.below(120)
-    root = audit.random_tree(edit rng, size, mix)
-    var sheet = Sheet.of(root, audit.is_marked, audit.marked_cost)
-    range_audit.add_rules(edit rng, edit sheet, spread)
+    root = random_tree(edit rng, size, mix)
+    var sheet = sheet_from_names(root)
+    add_rules(edit rng, edit sheet, spread)
     if range_audit.check(root, sheet, sample_size: size) { protected += 1 } else { refused += 1 }
   }
 
@@ -51,13 +52,13 @@ test "the blame is true and near when most figures must be shown" (seed: u64) {
   var rng = random.new(seed), refused = 0
   for _ in 0..60 {
     size = 5 + rng.below(40)
-    root = audit.random_tree(edit rng, size, Mix { sensitive: 20, must_show: 85, empty: 20 })
-    var sheet = Sheet.of(root, audit.is_marked, audit.marked_cost)
+    root = random_tree(edit rng, size, Mix { sensitive: 20, must_show: 85, empty: 20 })
+    var sheet = sheet_from_names(root)
     for edit line in sheet.lines {
       if rng.below(20) == 0 { line.cost = :must_show }
     }
 
-    range_audit.add_rules(edit rng, edit sheet, Spread {
+    add_rules(edit rng, edit sheet, Spread {
       ranges: 50,
       limits: [0, 30, 90][rng.below(3)],
       reach: 1 << rng.below(40),

@@ -4,8 +4,10 @@
 import random
 import smallcounts { Figure }
 import uncertainty { Impossible, Range }
-import ./checkers/range_audit { Spread }
+import ./checkers/every_choice
+import ./checkers/range_audit
 import ./checkers/reader { Sheet }
+import ./helpers/random_inputs { Spread }
 
 // Most parts are groups, so that totals are wide.
 // allow(may-not-terminate): each part is smaller than its total.
@@ -33,7 +35,7 @@ fn random_rules(edit rng: random.Rng, root: Figure) -> Sheet {
   }
 
   spread = Spread { ranges: 50, limits: [0, 20, 80][rng.below(3)], reach: 30 }
-  range_audit.add_rules(edit rng, edit sheet, spread)
+  random_inputs.add_rules(edit rng, edit sheet, spread)
 
   row = 1 + rng.below(sheet.lines.size - 1)
   edit secret = sheet.lines[row]
@@ -49,6 +51,6 @@ test "a tree of up to 12 figures gets the very cheapest safe blanks" (seed: u64)
     sheet = random_rules(edit rng, root)
     outcome = range_audit.protect(root, sheet) catch Impossible(_) { continue }
     range_audit.check_outcome(sheet, outcome, sample_size: size)
-    expect outcome.account.total_cost == range_audit.least_cost(sheet)
+    expect outcome.account.total_cost == every_choice.least_cost(sheet)
   }
 }

@@ -1,28 +1,33 @@
 // Has the reader check an account or a refusal, and panics at anything that's untrue.
 
-import random
-import smallcounts { Cost, Figure, Impossible, Move, Outcome, Place, Report }
+import smallcounts { Figure, Impossible, Move, Outcome }
+import ../helpers/checking { insist }
+import ../helpers/rows { rows_of, shown_in }
 import ./reader { Sheet }
 
-pub fn insist(is_true: Bool, complaint: Str) {
-  if not is_true { panic("{complaint}") }
+// Takes each rule's answers from the sheet.
+pub fn protect(root: Figure, sheet: Sheet) -> Outcome {
+  smallcounts.protect(
+    root,
+    (_, place) => sheet.line_at(place).is_sensitive,
+    (_, place) => sheet.line_at(place).cost,
+  )
 }
 
-pub fn rows_of(places: [Place]) -> List<Int> { places.map(place => Int(place.row)) }
+// Protects a tree and checks the answer. Returns false if it was refused.
+pub fn check(root: Figure, sheet: Sheet, sample_size: Int) -> Bool {
+  outcome = protect(root, sheet) catch Impossible(refusal) {
+    check_refusal(sheet, refusal, sample_size)
+    return false
+  }
 
-pub fn add_counts(report: Report, edit counts: List<Int?>) {
-  counts.push(report.count)
-  for part in report.parts { add_counts(part, edit counts) }
+  check_outcome(sheet, outcome)
+  true
 }
 
 pub fn check_outcome(sheet: Sheet, outcome: Outcome) {
-  var counts = List<Int?>(), blank_rows = List<Int>()
-  add_counts(outcome.report, edit counts)
-  for row, count in counts {
-    if count is none { blank_rows.push(row) }
-  }
-
-  is_shown = counts.map(count => count is not none)
+  is_shown = shown_in(outcome.report)
+  blank_rows = List.filled_by(is_shown.size, row => row).filter(row => not is_shown[row])
   insist(sheet.exposed_by(row => is_shown[row]).is_empty(), "a sensitive figure is exposed")
 
   blanks = outcome.account.blanks()
@@ -140,62 +145,4 @@ fn helps_expose(sheet: Sheet, is_blamed: [Bool], ceilings: [Int?], row: Int, sec
     sheet.exposed_by(other => shown.has(other), top).has(secret)
       and not sheet.exposed_by(other => other != row and shown.has(other), top).has(secret)
   })
-}
-
-// How often, in a hundred, a random tree's figure is each of these.
-pub data Mix { sensitive: Int, must_show: Int, empty: Int }
-
-// Makes a tree of just this many figures. Each is named ? if it's sensitive, ! if it must be shown,
-// and otherwise for its cost.
-// allow(may-not-terminate): each part is smaller than its total.
-pub fn random_tree(edit rng: random.Rng, size: Int, mix: Mix) -> Figure {
-  name = if rng.below(100) < mix.sensitive {
-    "?"
-  } else if rng.below(100) < mix.must_show {
-    "!"
-  } else {
-    "{rng.below(1 << rng.below(12))}"
-  }
-
-  if size == 1 {
-    return Figure.group(
-      name,
-      if rng.below(100) < mix.empty { 0 } else { 1 + rng.below(1 << rng.below(40)) },
-    )
-  }
-
-  // A total may have one part, or up to about twenty.
-  largest_part = (size - 1).ceil_div(1 + rng.below(10))
-  var parts = List<Figure>(), left = size - 1
-  while left > 0 {
-    part_size =
-      min(left, if rng.below(2) == 0 { largest_part } else { 1 + rng.below(largest_part) })
-    parts.push(random_tree(edit rng, part_size, mix))
-    left -= part_size
-  }
-
-  Figure.total(name, parts)
-}
-
-pub fn is_marked(figure: Figure) -> Bool { figure.name == "?" }
-
-pub fn marked_cost(figure: Figure) -> Cost {
-  if figure.name == "!" { return :must_show }
-  if figure.name.to_int() is some(points) and points >= 0 { :points(points) } else { :points(1) }
-}
-
-// Protects one of `random_tree`'s trees and checks the answer. Returns false if it was refused.
-pub fn check_random_tree(root: Figure, sample_size: Int) -> Bool {
-  sheet = Sheet.of(root, is_marked, marked_cost)
-  outcome = smallcounts.protect(
-    root,
-    (figure, _) => is_marked(figure),
-    (figure, _) => marked_cost(figure),
-  ) catch Impossible(refusal) {
-    check_refusal(sheet, refusal, sample_size)
-    return false
-  }
-
-  check_outcome(sheet, outcome)
-  true
 }

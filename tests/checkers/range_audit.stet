@@ -2,30 +2,12 @@
 // that's untrue. Checking that a blank is needed, or that a figure plays a part, takes a reading of
 // the whole tree. So that's only done for about `sample_size` of them. The rest is checked in full.
 
-import random
-import smallcounts { Figure, Report }
-import uncertainty { Impossible, Limits, Outcome, Range }
-import ./audit { insist, rows_of }
+import smallcounts { Figure }
+import uncertainty { Impossible, Limits, Outcome }
+import ../helpers/checking { insist }
+import ../helpers/rows { rows_of, shown_in }
+import ./audit
 import ./reader { Sheet }
-
-// How often, in a hundred, a figure has a range and each kind of limit, and how far those reach.
-pub data Spread { ranges: Int, limits: Int, reach: Int }
-
-pub fn add_rules(edit rng: random.Rng, edit sheet: Sheet, spread: Spread) {
-  for edit line in sheet.lines {
-    if line.is_sensitive and rng.below(100) < spread.ranges {
-      line.range = around(edit rng, line.count, spread.reach)
-    }
-
-    known = around(edit rng, line.count, 3 * spread.reach)
-    if rng.below(100) < spread.limits { line.limits.at_least = known.low }
-    if rng.below(100) < spread.limits { line.limits.at_most = known.high }
-  }
-}
-
-fn around(edit rng: random.Rng, count: Int, reach: Int) -> Range {
-  Range { low: max(count - rng.below(reach + 1), 0), high: count + rng.below(reach + 1) }
-}
 
 // Takes each rule's answers from the sheet.
 pub fn protect(root: Figure, sheet: Sheet) -> Outcome {
@@ -38,10 +20,15 @@ pub fn protect(root: Figure, sheet: Sheet) -> Outcome {
   )
 }
 
-pub fn shown_in(report: Report) -> List<Bool> {
-  var counts = List<Int?>()
-  audit.add_counts(report, edit counts)
-  counts.map(count => count is not none)
+// Protects a tree and checks the answer. Returns false if it was refused.
+pub fn check(root: Figure, sheet: Sheet, sample_size: Int) -> Bool {
+  outcome = protect(root, sheet) catch Impossible(refusal) {
+    check_refusal(sheet, refusal, sample_size)
+    return false
+  }
+
+  check_outcome(sheet, outcome, sample_size)
+  true
 }
 
 fn sample_of<T: Copy + Owned>(items: [T], sample_size: Int) -> List<T> {
@@ -104,40 +91,4 @@ fn exposed_by(sheet: Sheet, shown: [Int], known: [Int]) -> List<Int> {
   for row in known { partial.lines[row].limits = sheet.lines[row].limits }
   for row in shown { is_shown[row] = true }
   partial.exposed_by(row => is_shown[row])
-}
-
-// What the cheapest safe choice of blanks costs. There has to be one.
-pub fn least_cost(sheet: Sheet) -> Int {
-  var is_shown = List.filled(sheet.lines.size, true), best = Int.max_value()
-  try_choices(sheet, edit is_shown, row: 0, spent: 0, edit best)
-  best
-}
-
-// Tries every choice of blanks from this row on, as long as it's cheaper than the best so far.
-// allow(may-not-terminate): `row` counts up to the number of rows.
-fn try_choices(sheet: Sheet, edit is_shown: List<Bool>, row: Int, spent: Int, edit best: Int) {
-  if spent >= best { return }
-  line = sheet.lines.get(row) else {
-    if sheet.exposed_by(at => is_shown[at]).is_empty() { best = spent }
-    return
-  }
-
-  is_shown[row] = true
-  if not line.is_sensitive { try_choices(sheet, edit is_shown, row + 1, spent, edit best) }
-
-  is_shown[row] = false
-  if line.cost is :points(points) {
-    try_choices(sheet, edit is_shown, row + 1, spent + points, edit best)
-  }
-}
-
-// Protects a tree and checks the answer. Returns false if it was refused.
-pub fn check(root: Figure, sheet: Sheet, sample_size: Int) -> Bool {
-  outcome = protect(root, sheet) catch Impossible(refusal) {
-    check_refusal(sheet, refusal, sample_size)
-    return false
-  }
-
-  check_outcome(sheet, outcome, sample_size)
-  true
 }
