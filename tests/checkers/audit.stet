@@ -1,9 +1,10 @@
-// Has the reader check an account or a refusal, and panics at anything that's untrue.
+// Has the reader check an answer from `smallcounts.protect`, and panics at anything that's untrue.
 
-import smallcounts { Figure, Impossible, Move, Outcome }
+import smallcounts { Blank, Figure, Impossible, Move, Outcome }
 import ../helpers/checking { insist }
 import ../helpers/rows { rows_of, shown_in }
 import ./reader { Sheet }
+import ./shared_audit { Listed, sample_of }
 
 // Takes each rule's answers from the sheet.
 pub fn protect(root: Figure, sheet: Sheet) -> Outcome {
@@ -27,18 +28,11 @@ pub fn check(root: Figure, sheet: Sheet, sample_size: Int) -> Bool {
 
 pub fn check_outcome(sheet: Sheet, outcome: Outcome) {
   is_shown = shown_in(outcome.report)
-  blank_rows = List.filled_by(is_shown.size, row => row).filter(row => not is_shown[row])
-  insist(sheet.exposed_by(row => is_shown[row]).is_empty(), "a sensitive figure is exposed")
-
   blanks = outcome.account.blanks()
-  insist(blanks.map(blank => Int(blank.place.row)) == blank_rows, "the account lists other rows")
+  shared_audit.check_blanks(sheet, is_shown, blanks.map(listed))
+
   for blank in blanks {
     row = blank.place.row
-    insist(blank.count == sheet.lines[row].count, "a blank has the wrong count")
-    insist(
-      (blank.reason is :sensitive(_)) == sheet.lines[row].is_sensitive,
-      "a reason is of the wrong kind",
-    )
     match blank.reason {
       :sensitive(move) => check_move(sheet, is_shown, row, move)
       :covers(place) => {
@@ -48,6 +42,10 @@ pub fn check_outcome(sheet: Sheet, outcome: Outcome) {
       }
     }
   }
+}
+
+fn listed(blank: Blank) -> Listed {
+  Listed { row: blank.place.row, count: blank.count, is_sensitive: blank.reason is :sensitive(_) }
 }
 
 fn check_move(sheet: Sheet, is_shown: [Bool], row: Int, move: Move) {
@@ -71,48 +69,18 @@ fn is_changed(sheet: Sheet, move: Move, row: Int) -> Bool {
 // Showing that a figure plays a part can take several readings of the whole tree, so that's only
 // done for about `sample_size` of those that are blamed. The rest is checked in full.
 pub fn check_refusal(sheet: Sheet, refusal: Impossible, sample_size: Int) {
-  exposed = rows_of(refusal.exposed)
-  insist(not exposed.is_empty(), "a refusal has nothing exposed")
-  insist(exposed == sheet.exposed_by(row => must_show(sheet, row)), "other figures are exposed")
-
-  blamed = rows_of(refusal.must_show)
-  insist(every at in 1..blamed.size { blamed[at - 1] < blamed[at] }, "the blame is out of order")
-  insist(blamed.all(row => must_show(sheet, row)), "a figure that could be withheld is blamed")
+  (exposed, blamed) = (rows_of(refusal.exposed), rows_of(refusal.must_show))
+  shared_audit.check_lists(sheet, exposed, blamed)
 
   var is_blamed = List.filled(sheet.lines.size, false)
   for row in blamed { is_blamed[row] = true }
   insist(exposed == sheet.exposed_by(row => is_blamed[row]), "those blamed don't give it all away")
 
-  check_nearness(sheet, blamed, exposed)
-
-  ceilings = ceilings_in(sheet)
-  for some_blamed in blamed.chunks(blamed.size.ceil_div(sample_size)) {
-    row = some_blamed[0]
+  ceilings = shared_audit.ceilings_in(sheet)
+  for row in sample_of(blamed, sample_size) {
     insist(
       exposed.any(secret => helps_expose(sheet, is_blamed, ceilings, row, secret)),
       "a figure is blamed, and plays no part",
-    )
-  }
-}
-
-fn must_show(sheet: Sheet, row: Int) -> Bool { sheet.lines[row].cost == :must_show }
-
-// Each row's ceiling is the lowest total above it that must be shown.
-fn ceilings_in(sheet: Sheet) -> List<Int?> {
-  List.filled_by(sheet.lines.size, row => sheet.total_above(row, above => must_show(sheet, above)))
-}
-
-// The path between two figures passes none that must be shown just when they have the same ceiling,
-// or one is the other's.
-pub fn check_nearness(sheet: Sheet, blamed: [Int], exposed: [Int]) {
-  ceilings = ceilings_in(sheet)
-  secrets = Set.of(exposed)
-  their_ceilings = Set.of(exposed.map(row => ceilings[row]))
-  for row in blamed {
-    is_under_one = ceilings[row] is some(ceiling) and secrets.has(ceiling)
-    insist(
-      their_ceilings.has(ceilings[row]) or their_ceilings.has(row) or is_under_one,
-      "a distant figure is blamed",
     )
   }
 }

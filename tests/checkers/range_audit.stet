@@ -3,11 +3,11 @@
 // the whole tree. So that's only done for about `sample_size` of them. The rest is checked in full.
 
 import smallcounts { Figure }
-import uncertainty { Impossible, Limits, Outcome }
+import uncertainty { Blank, Impossible, Limits, Outcome }
 import ../helpers/checking { insist }
 import ../helpers/rows { rows_of, shown_in }
-import ./audit
 import ./reader { Sheet }
+import ./shared_audit { Listed, sample_of }
 
 // Takes each rule's answers from the sheet.
 pub fn protect(root: Figure, sheet: Sheet) -> Outcome {
@@ -31,27 +31,18 @@ pub fn check(root: Figure, sheet: Sheet, sample_size: Int) -> Bool {
   true
 }
 
-fn sample_of<T: Copy + Owned>(items: [T], sample_size: Int) -> List<T> {
-  items.chunks(max(items.size.ceil_div(sample_size), 1)).map(chunk => chunk[0])
-}
-
 pub fn check_outcome(sheet: Sheet, outcome: Outcome, sample_size: Int) {
   is_shown = shown_in(outcome.report)
-  insist(sheet.exposed_by(row => is_shown[row]).is_empty(), "a sensitive figure is exposed")
-
-  blank_rows = List.filled_by(is_shown.size, row => row).filter(row => not is_shown[row])
   blanks = outcome.account.blanks()
-  insist(blanks.map(blank => Int(blank.place.row)) == blank_rows, "the account lists other rows")
+  shared_audit.check_blanks(sheet, is_shown, blanks.map(listed))
 
   spans = sheet.spans(row => is_shown[row])
   var covers = List<(Int, Int)>()
   for blank in blanks {
-    (line, span) = (sheet.lines[blank.place.row], spans[blank.place.row])
-    insist(blank.count == line.count and line.cost != :must_show, "a blank is wrong")
-    insist((blank.reason is :sensitive(_)) == line.is_sensitive, "a reason is of the wrong kind")
     match blank.reason {
       :covers(place) => covers.push((blank.place.row, place.row))
       :sensitive(bounds) => {
+        span = spans[blank.place.row]
         greatest: i128? = if span.most < reader.unlimited / 2 { span.most } else { none }
         insist(bounds.least == span.least and bounds.greatest == greatest, "bounds are wrong")
       }
@@ -64,18 +55,15 @@ pub fn check_outcome(sheet: Sheet, outcome: Outcome, sample_size: Int) {
   }
 }
 
+fn listed(blank: Blank) -> Listed {
+  Listed { row: blank.place.row, count: blank.count, is_sensitive: blank.reason is :sensitive(_) }
+}
+
 pub fn check_refusal(sheet: Sheet, refusal: Impossible, sample_size: Int) {
   exposed = rows_of(refusal.exposed)
-  insist(not exposed.is_empty(), "a refusal has nothing exposed")
-  insist(
-    exposed == sheet.exposed_by(row => sheet.lines[row].cost == :must_show),
-    "other figures are exposed",
-  )
-
   (shown, known) = (rows_of(refusal.must_show), rows_of(refusal.known_limits))
-  insist(shown.all(row => sheet.lines[row].cost == :must_show), "a figure needn't be shown")
+  shared_audit.check_lists(sheet, exposed, shown, known)
   insist(exposed == exposed_by(sheet, shown, known), "those blamed don't give it all away")
-  audit.check_nearness(sheet, shown + known, exposed)
 
   for row in sample_of(shown, sample_size) + sample_of(known, sample_size) {
     without =
