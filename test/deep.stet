@@ -2,6 +2,7 @@
 // rules say of its totals and groups, and so whether it's protected or refused.
 
 import smallcounts { Cost, Figure, Impossible }
+import ../tests/helpers/shapes { Link }
 
 const figures = 400_000
 const deep_levels = 100_000
@@ -16,18 +17,14 @@ type Kind = sensitive | ordinary | must_show
 data Kinds { totals: Kind, groups: Kind, last_group: Kind }
 
 // A chain of totals, each with a group beside it. The rest of the figures are groups at the bottom.
-fn chain(kinds: Kinds, levels: Size) -> Figure {
-  group = Figure.group(kinds.groups.name, 7)
-  var parts = List.filled(figures - 2 * levels - 2, group)
-  parts.push(Figure.group(kinds.last_group.name, 3))
+fn tree_of(kinds: Kinds, levels: Size) -> Figure {
+  link = Link { total_name: kinds.totals.name, group: Figure.group(kinds.groups.name, 7) }
+  var groups = List.filled(figures - 2 * levels - 2, link.group)
+  groups.push(Figure.group(kinds.last_group.name, 3))
 
-  for _ in 0..levels {
-    total = Figure.total(kinds.totals.name, parts)
-    parts = [group]
-    parts.push(total)
-  }
-
-  Figure.total(Kind.must_show.name, parts)
+  var root = shapes.chain(Figure.total(link.total_name, groups), levels, () => link)
+  root.name = Kind.must_show.name
+  root
 }
 
 fn cost(figure: Figure) -> Cost {
@@ -47,8 +44,8 @@ fn time_to_answer(root: Figure) -> Duration {
 
 // A busy machine can slow any one call, so there are three tries.
 fn keeps_pace(kinds: Kinds) -> Bool {
-  shallow = chain(kinds, shallow_levels)
-  deep = chain(kinds, deep_levels)
+  shallow = tree_of(kinds, shallow_levels)
+  deep = tree_of(kinds, deep_levels)
   for _ in 0..3 {
     (usual, taken) = (time_to_answer(shallow), time_to_answer(deep))
     Console.print("{kinds}: {usual} when shallow, and {taken} when deep")

@@ -9,6 +9,7 @@ import ../tests/helpers/checking { insist }
 import ../tests/helpers/random_inputs { cost_in_name, is_named_sensitive }
 import ../tests/helpers/range_chains { Kinds }
 import ../tests/helpers/rows { rows_of }
+import ../tests/helpers/shapes { Link }
 
 const time_limit = 1s
 const memory_limit = 200_000_000
@@ -28,20 +29,13 @@ fn check_memory() {
 }
 
 // Each total has the one below it, and a group of 10 that must be shown.
-fn nested_totals(levels: Size) -> Figure {
-  var parts: List<Figure> = [Figure.group("?", 1_000_000)]
-  for _ in 0..levels {
-    parts.push(Figure.group("!", 10))
-    total = Figure.total("?", parts)
-    parts = []
-    parts.push(total)
-  }
-
-  Figure.total("!", parts)
+fn tree_to_refuse(levels: Size) -> Figure {
+  link = Link { total_name: "?", group: Figure.group("!", 10), is_group_first: false }
+  Figure.total("!", [shapes.chain(Figure.group("?", 1_000_000), levels, () => link)])
 }
 
 fn time_to_refuse(levels: Size) -> Duration {
-  root = nested_totals(levels)
+  root = tree_to_refuse(levels)
   start = Clock.monotonic()
   _ = uncertainty.protect(
     root,

@@ -7,27 +7,10 @@ import smallcounts { Cost, Figure, Impossible, Report }
 import ../tests/checkers/audit
 import ../tests/checkers/reader { Sheet }
 import ../tests/helpers/random_inputs { Mix, random_tree, sheet_from_names }
+import ../tests/helpers/shapes { Link }
 
 // How many of a refusal's figures are each shown to play a part.
 const blame_sample = 5
-
-// allow(may-not-terminate): `levels` counts down from at most 6.
-fn bushy(edit rng: random.Rng, width: Size, levels: Size) -> Figure {
-  if levels == 0 { return Figure.group("group", rng.below(30)) }
-  Figure.total("total", List.filled_by(width, _ => bushy(edit rng, width, levels - 1)))
-}
-
-// Each total has one group beside the total below it.
-fn deep(edit rng: random.Rng, levels: Int) -> Figure {
-  var figure = Figure.group("group", 1)
-  for _ in 0..levels {
-    var parts: List<Figure> = [Figure.group("group", rng.below(30))]
-    parts.push(figure)
-    figure = Figure.total("total", parts)
-  }
-
-  figure
-}
 
 fn is_small(figure: Figure) -> Bool { figure.count < 5 }
 
@@ -87,9 +70,14 @@ fn try_both(title: Str, root: Figure) {
 
 fn main() {
   var rng = random.new(1)
-  try_both("a million groups under one total", bushy(edit rng, width: 1_000_000, levels: 1))
-  try_both("a million groups in six levels", bushy(edit rng, width: 10, levels: 6))
-  try_both("a thousand levels", deep(edit rng, levels: 1000))
+  try_both("a million groups under one total", shapes.bushy([1_000_000], () => rng.below(30)))
+  try_both("a million groups in six levels", shapes.bushy([10; 6], () => rng.below(30)))
+
+  deep = shapes.chain(Figure.group("group", 1), levels: 1000, () => Link {
+    group: Figure.group("group", rng.below(30)),
+  })
+
+  try_both("a thousand levels", deep)
 
   // These are uneven, and have every kind of reason and of blame.
   for must_show in [0, 40] {

@@ -2,27 +2,10 @@
 
 import random
 import smallcounts { Figure, Report }
+import ../tests/helpers/shapes { Link }
 
 const figures = 100_000
 const time_limit = 500ms
-
-// allow(may-not-terminate): there's one width fewer at each level.
-fn survey(edit rng: random.Rng, widths: [Size]) -> Figure {
-  width = widths.first() else return Figure.group("group", rng.below(1 << rng.below(20)))
-  Figure.total("total", List.filled_by(width, _ => survey(edit rng, widths[1..])))
-}
-
-// Each total has a group and then a larger total, so the rest of the chain moves at every level.
-fn chain(levels: Size) -> Figure {
-  var top = Figure.group("group", 9)
-  for _ in 0..levels {
-    var parts: List<Figure> = [Figure.group("group", 7)]
-    parts.push(top)
-    top = Figure.total("total", parts)
-  }
-
-  top
-}
 
 fn rows_in(report: Report) -> Int { 1 + report.parts.sum(part => rows_in(part)) }
 
@@ -53,13 +36,18 @@ fn check(title: Str, root: Figure) {
 
 fn main() {
   var rng = random.new(1)
-  shapes: List<List<Size>> = [[figures], [316, 316], [10, 10, 10, 10, 10]]
-  for widths in shapes { check("{widths}", survey(edit rng, widths)) }
+  surveys: List<List<Size>> = [[figures], [316, 316], [10, 10, 10, 10, 10]]
+  for widths in surveys {
+    check("{widths}", shapes.bushy(widths, () => rng.below(1 << rng.below(20))))
+  }
 
   check("rising", Figure.total("total", List.filled_by(figures, at => Figure.group("group", at))))
   check("equal", Figure.total("total", List.filled(figures, Figure.group("group", 7))))
   check("withheld", Figure.total("total", List.filled(figures, Figure.group("group", 2))))
   named = List.filled_by(figures, _ => Figure.group("group {rng.below(figures)}", 2))
   check("withheld, with many names", Figure.total("total", named))
-  check("100,000 levels", chain(100_000))
+
+  // Each total has a group and then a larger total, so the rest of the chain moves at every level.
+  link = Link { group: Figure.group("group", 7) }
+  check("100,000 levels", shapes.chain(Figure.group("group", 9), levels: 100_000, () => link))
 }

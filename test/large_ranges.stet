@@ -7,18 +7,13 @@ import uncertainty { Impossible, Range }
 import ../tests/checkers/range_audit
 import ../tests/checkers/reader { Sheet }
 import ../tests/helpers/random_inputs { Spread }
+import ../tests/helpers/shapes
 
 // How many of an answer's covers or blamed figures are each shown to be needed.
 const sample_size = 3
 
 // A step that took quadratic time would need minutes.
 const time_limit = 20s
-
-// allow(may-not-terminate): there's one width fewer at each level.
-fn survey(edit rng: random.Rng, widths: [Size]) -> Figure {
-  width = widths.first() else return Figure.group("group", rng.below(1 << rng.below(12)))
-  Figure.total("total", List.filled_by(width, _ => survey(edit rng, widths[1..])))
-}
 
 fn sheet_for(root: Figure) -> Sheet {
   var sheet = Sheet.of(root, figure => 0 < figure.count < 5, figure => :points(figure.count))
@@ -79,9 +74,9 @@ fn expect_answer(title: Str, root: Figure, sheet: Sheet, can_be_protected: Bool)
 
 fn main() {
   var rng = random.new(1)
-  shapes: List<List<Size>> = [[100_000], [316, 316], [10, 10, 10, 10, 10], [15_000, 2, 2]]
-  for widths in shapes {
-    root = survey(edit rng, widths)
+  surveys: List<List<Size>> = [[100_000], [316, 316], [10, 10, 10, 10, 10], [15_000, 2, 2]]
+  for widths in surveys {
+    root = shapes.bushy(widths, () => rng.below(1 << rng.below(12)))
     for high in [10, root.count / 2, root.count, root.count + 1] {
       expect_answer("{widths}, up to {high}", root, with_range(root, high), high <= root.count)
     }

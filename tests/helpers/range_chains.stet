@@ -5,6 +5,7 @@ import random
 import smallcounts { Figure }
 import uncertainty { Limits, Range }
 import ../checkers/reader { Line, Sheet }
+import ./shapes { Link }
 
 // How far each range reaches up, from the top of the chain to the bottom.
 pub type Trend = rising | falling | scattered
@@ -35,7 +36,11 @@ pub fn all_kinds() -> List<Kinds> {
 // groups' limits together, so only the ordinary group at the bottom gives them room from below.
 pub fn random_chain(edit rng: random.Rng, kinds: Kinds, levels: Size) -> Chain {
   width = 20 * levels
-  root = nested_totals(edit rng, levels, bottom: 2 * width)
+  root = shapes.chain(Figure.group("group", 2 * width), levels, () => Link {
+    group: Figure.group("group", group_count),
+    is_group_first: rng.below(2) == 1,
+  })
+
   var sheet = Sheet.of(root, _ => false, _ => :points(1)), level = 0
   for row, edit line in sheet.lines {
     if row == 0 {
@@ -62,17 +67,6 @@ pub fn random_chain(edit rng: random.Rng, kinds: Kinds, levels: Size) -> Chain {
 }
 
 const group_count = 10
-
-fn nested_totals(edit rng: random.Rng, levels: Size, bottom: Int) -> Figure {
-  var top = Figure.group("group", bottom)
-  for _ in 0..levels {
-    var parts: List<Figure> = [Figure.group("group", group_count)]
-    parts.insert(rng.below(2), top)
-    top = Figure.total("total", parts)
-  }
-
-  top
-}
 
 fn give_kind(edit rng: random.Rng, edit line: Line, kind: Kind) {
   match kind {
