@@ -2,6 +2,7 @@
 // rules say of its totals and groups, and so whether it's protected or refused.
 
 import smallcounts { Cost, Figure, Impossible }
+import ../tests/helpers/checking { insist, passes_in_three_tries }
 import ../tests/helpers/shapes { Link }
 
 const figures = 400_000
@@ -42,26 +43,19 @@ fn time_to_answer(root: Figure) -> Duration {
   Clock.monotonic() - start
 }
 
-// A busy machine can slow any one call, so there are three tries.
 fn keeps_pace(kinds: Kinds) -> Bool {
-  shallow = tree_of(kinds, shallow_levels)
-  deep = tree_of(kinds, deep_levels)
-  for _ in 0..3 {
-    (usual, taken) = (time_to_answer(shallow), time_to_answer(deep))
-    Console.print("{kinds}: {usual} when shallow, and {taken} when deep")
-    if taken <= usual * allowed_ratio { return true }
-  }
-
-  false
+  (shallow, deep) = (tree_of(kinds, shallow_levels), tree_of(kinds, deep_levels))
+  (usual, taken) = (time_to_answer(shallow), time_to_answer(deep))
+  Console.print("{kinds}: {usual} when shallow, and {taken} when deep")
+  taken <= usual * allowed_ratio
 }
 
 fn main() {
   for totals in Kind.all {
     for groups in Kind.all {
       for last_group in [Kind.sensitive, :must_show] {
-        if not keeps_pace(Kinds { totals, groups, last_group }) {
-          panic("a deep tree is far slower")
-        }
+        kinds = Kinds { totals, groups, last_group }
+        insist(passes_in_three_tries(() => keeps_pace(kinds)), "a deep tree is far slower")
       }
     }
   }

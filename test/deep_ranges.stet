@@ -5,7 +5,7 @@ import smallcounts { Figure }
 import uncertainty { Impossible, Range }
 import unix
 import ../tests/checkers/range_audit
-import ../tests/helpers/checking { insist }
+import ../tests/helpers/checking { insist, passes_in_three_tries }
 import ../tests/helpers/random_inputs { cost_in_name, is_named_sensitive }
 import ../tests/helpers/range_chains { Kinds }
 import ../tests/helpers/rows { rows_of }
@@ -75,11 +75,6 @@ fn keeps_pace(kinds: Kinds) -> Bool {
   Console.print("{kinds}: {usual} when shallow, and {taken} when deep")
   check_memory()
   taken <= usual * allowed_ratio
-}
-
-// A busy machine can slow any one call.
-fn passes_in_three_tries<E>(passes: fn() -> Bool fails E) -> Bool {
-  passes() or passes() or passes()
 }
 
 fn main() {

@@ -2,6 +2,7 @@
 
 import random
 import smallcounts { Figure, Report }
+import ../tests/helpers/checking { insist, passes_in_three_tries }
 import ../tests/helpers/shapes { Link }
 
 const figures = 100_000
@@ -17,21 +18,21 @@ fn is_in_order(report: Report) -> Bool {
     and report.parts.all(part => is_in_order(part))
 }
 
-// A busy machine can slow any one call, so there are three tries.
+fn time_to_order(title: Str, report: Report) -> Duration {
+  start = Clock.monotonic()
+  ordered = report.largest_first()
+  taken = Clock.monotonic() - start
+  Console.print("{title}: {rows_in(report)} figures in {taken}")
+  insist(is_in_order(ordered), "that isn't in order")
+  insist(rows_in(ordered) == rows_in(report), "a figure was lost or repeated")
+  taken
+}
+
 fn check(title: Str, root: Figure) {
   report =
     smallcounts.protect(root, (figure, _) => 0 < figure.count < 5, (_, _) => :points(1)).report
-  for _ in 0..3 {
-    start = Clock.monotonic()
-    ordered = report.largest_first()
-    taken = Clock.monotonic() - start
-    Console.print("{title}: {rows_in(report)} figures in {taken}")
-    if not is_in_order(ordered) { panic("that isn't in order") }
-    if rows_in(ordered) != rows_in(report) { panic("a figure was lost or repeated") }
-    if taken <= time_limit { return }
-  }
-
-  panic("that took too long")
+  is_quick = passes_in_three_tries(() => time_to_order(title, report) <= time_limit)
+  insist(is_quick, "that took too long")
 }
 
 fn main() {
