@@ -1,4 +1,5 @@
 import json
+import ./tests/helpers/usual_rules { by_count, is_small }
 
 fn staff() -> Figure {
   Figure.total("All staff", [
@@ -10,12 +11,6 @@ fn staff() -> Figure {
     Figure.total("Legal", [Figure.group("Contracts", 3)]),
     Figure.total("Support", [Figure.group("Phone", 20), Figure.group("Chat", 9)]),
   ])
-}
-
-fn is_small(figure: Figure, _place: Place) -> Bool { 0 < figure.count < 5 }
-
-fn by_count(figure: Figure, place: Place) -> Cost {
-  if place.depth == 0 { :must_show } else { :points(figure.count) }
 }
 
 test "a report shows every blank in the same way" {

@@ -1,4 +1,5 @@
-import ./src/samples { group, total }
+import ./src/samples { all_of, group, last_name, last_names, total }
+import ./tests/helpers/usual_rules { is_small }
 
 // The rules of the ticket's cases. Figures are picked out by their names.
 data Rules {
@@ -11,10 +12,10 @@ data Rules {
 fn outcome_of(root: Figure, rules: Rules) -> Outcome {
   protect(
     root,
-    (figure, _) => if rules.only_sensitive is some(name) {
+    (figure, place) => if rules.only_sensitive is some(name) {
       figure.name == name
     } else {
-      0 < figure.count < 5
+      is_small(figure, place)
     },
     (figure, _) => if rules.must_show.has(figure.name) {
       :must_show
@@ -27,25 +28,20 @@ fn outcome_of(root: Figure, rules: Rules) -> Outcome {
   )
 }
 
-fn name_of(place: Place) -> Text { place.names()[place.depth] }
-
 // Lists the blanks, each with its bounds or the figure that it covers, and then their cost.
 fn verdict(root: Figure, rules: Rules) -> Text {
   outcome = outcome_of(root, rules) catch Impossible(refusal) {
-    return "exposed {refusal.exposed.map(name_of).join(" ")}, shown [{refusal.must_show.map(name_of).join(" ")}], known [{refusal.known_limits.map(name_of).join(" ")}]"
+    (shown, known) = (last_names(refusal.must_show), last_names(refusal.known_limits))
+    return "exposed {last_names(refusal.exposed)}, shown [{shown}], known [{known}]"
   }
 
   blanks = outcome.account.blanks().map(blank => match blank.reason {
     :sensitive(Bounds { least, greatest }) =>
-      "{name_of(blank.place)} {least}..{greatest.map(n => "{n}") else ""}"
-    :covers(place) => "{name_of(blank.place)} for {name_of(place)}"
+      "{last_name(blank.place)} {least}..{greatest.map(n => "{n}") else ""}"
+    :covers(place) => "{last_name(blank.place)} for {last_name(place)}"
   })
 
   "{blanks.join(", ")} = {outcome.account.total_cost}"
-}
-
-fn all_of(counts: [Int]) -> Figure {
-  total("All", List.filled_by(counts.size, at => group("ABCD"[at..at + 1], counts[at])))
 }
 
 fn between(low: Int, high: Int) -> Range { Range { low, high } }
@@ -110,13 +106,13 @@ test "so does a refusal without ranges or limits, by either call" {
   expect verdict(root, Rules { must_show })
     == "exposed Legal SouthPhone, shown [All Sales South SouthChat], known []"
 
-  _ = smallcounts.protect(
-    root,
-    (figure, _) => 0 < figure.count < 5,
-    (figure, _) => if must_show.has(figure.name) { :must_show } else { :points(figure.count) },
-  ) catch smallcounts.Impossible(refusal) {
-    expect refusal.exposed.map(name_of) == ["Legal", "SouthPhone"]
-    expect refusal.must_show.map(name_of) == ["All", "Sales", "South", "SouthChat"]
+  _ = smallcounts.protect(root, is_small, (figure, _) => if must_show.has(figure.name) {
+    :must_show
+  } else {
+    :points(figure.count)
+  }) catch smallcounts.Impossible(refusal) {
+    expect refusal.exposed.map(last_name) == ["Legal", "SouthPhone"]
+    expect refusal.must_show.map(last_name) == ["All", "Sales", "South", "SouthChat"]
     return
   }
 
@@ -170,7 +166,7 @@ test "many cheap covers are chosen over one dear one" {
 
   expect outcome.account.total_cost == 471
   blanks = outcome.account.blanks()
-  expect blanks.map(blank => name_of(blank.place)).join("") == "SABDEFG"
+  expect blanks.map(blank => last_name(blank.place)).join("") == "SABDEFG"
   expect blanks[0].reason == :sensitive(Bounds { least: 0, greatest: 100 })
 }
 

@@ -3,15 +3,25 @@
 
 import ./figures { Figure }
 import ./nodes { Cost, Node }
+import ./places { Place }
 import ./ranges/cells { Cell, Limits, Range }
 
 pub fn group(name: Str, count: Int) -> Figure { Figure.group(name, count) }
 
 pub fn total(name: Str, take parts: List<Figure>) -> Figure { Figure.total(name, parts) }
 
-pub fn is_marked(figure: Figure) -> Bool { figure.name.contains("?") }
+// A total of groups, each named with one letter.
+pub fn all_of(counts: [Int], names: Str = "ABCDE") -> Figure {
+  total("All", List.filled_by(counts.size, at => group(names[at..at + 1], counts[at])))
+}
 
-pub fn marked_cost(figure: Figure) -> Cost {
+pub fn last_name(place: Place) -> Text { place.names()[place.depth] }
+
+pub fn last_names(places: [Place]) -> Text { places.map(last_name).join(" ") }
+
+fn is_marked(figure: Figure) -> Bool { figure.name.contains("?") }
+
+fn marked_cost(figure: Figure) -> Cost {
   if figure.name.contains("!") { :must_show } else { :points(figure.count) }
 }
 

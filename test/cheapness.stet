@@ -10,6 +10,7 @@ import ../tests/checkers/range_audit
 import ../tests/checkers/reader { Sheet }
 import ../tests/helpers/random_inputs { Spread }
 import ../tests/helpers/rows { shown_in }
+import ../tests/helpers/usual_rules { is_small_count }
 
 const trees = 5000
 
@@ -41,7 +42,7 @@ fn survey(edit rng: random.Rng, size: Int) -> Figure {
 fn random_rules(edit rng: random.Rng, root: Figure, costs: Costs) -> Sheet {
   var sheet = Sheet.of(
     root,
-    figure => 0 < figure.count < 5,
+    figure => is_small_count(figure.count),
     figure => :points(if costs == :counts { figure.count } else { 1 }),
   )
 

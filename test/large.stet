@@ -12,9 +12,10 @@ import ../tests/helpers/shapes { Link }
 // How many of a refusal's figures are each shown to play a part.
 const blame_sample = 5
 
-fn is_small(figure: Figure) -> Bool { figure.count < 5 }
+// Unlike the usual rules, these make an empty group sensitive, and let the grand total be withheld.
+fn is_under_five(figure: Figure) -> Bool { figure.count < 5 }
 
-fn by_count(figure: Figure) -> Cost { :points(figure.count) }
+fn own_count(figure: Figure) -> Cost { :points(figure.count) }
 
 // Counts the blanks. It panics at a figure that's altered or sensitive, or that one sum gives away.
 fn checked_blanks(figure: Figure, report: Report) -> Int {
@@ -34,12 +35,15 @@ fn checked_blanks(figure: Figure, report: Report) -> Int {
 
 fn try_protecting(title: Str, root: Figure) {
   start = Clock.monotonic()
-  outcome =
-    smallcounts.protect(root, (figure, _) => is_small(figure), (figure, _) => by_count(figure))
+  outcome = smallcounts.protect(
+    root,
+    (figure, _) => is_under_five(figure),
+    (figure, _) => own_count(figure),
+  )
   blanks = outcome.account.blanks().size
   Console.print("{title}: {blanks} blanks in {Clock.monotonic() - start}")
   if checked_blanks(root, outcome.report) != blanks { panic("a blank isn't in the account") }
-  audit.check_outcome(Sheet.of(root, is_small, by_count), outcome)
+  audit.check_outcome(Sheet.of(root, is_under_five, own_count), outcome)
 }
 
 fn is_empty(figure: Figure) -> Bool { figure.count == 0 }

@@ -4,6 +4,7 @@ import random
 import smallcounts { Figure, Report }
 import ../tests/helpers/checking { insist, passes_in_three_tries }
 import ../tests/helpers/shapes { Link }
+import ../tests/helpers/usual_rules { is_small }
 
 const figures = 100_000
 const time_limit = 500ms
@@ -29,8 +30,7 @@ fn time_to_order(title: Str, report: Report) -> Duration {
 }
 
 fn check(title: Str, root: Figure) {
-  report =
-    smallcounts.protect(root, (figure, _) => 0 < figure.count < 5, (_, _) => :points(1)).report
+  report = smallcounts.protect(root, is_small, (_, _) => :points(1)).report
   is_quick = passes_in_three_tries(() => time_to_order(title, report) <= time_limit)
   insist(is_quick, "that took too long")
 }

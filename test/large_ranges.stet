@@ -8,6 +8,7 @@ import ../tests/checkers/range_audit
 import ../tests/checkers/reader { Sheet }
 import ../tests/helpers/random_inputs { Spread }
 import ../tests/helpers/shapes
+import ../tests/helpers/usual_rules { is_small_count }
 
 // How many of an answer's covers or blamed figures are each shown to be needed.
 const sample_size = 3
@@ -16,7 +17,8 @@ const sample_size = 3
 const time_limit = 20s
 
 fn sheet_for(root: Figure) -> Sheet {
-  var sheet = Sheet.of(root, figure => 0 < figure.count < 5, figure => :points(figure.count))
+  var sheet =
+    Sheet.of(root, figure => is_small_count(figure.count), figure => :points(figure.count))
   sheet.lines[0].cost = :must_show
   sheet
 }

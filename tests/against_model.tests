@@ -1,6 +1,6 @@
 import random
-import smallcounts { Account, Cost, Impossible, Move, Place }
-import ./checkers/model { Row, World }
+import smallcounts { Account, Cost, Impossible, Move }
+import ./checkers/model { Row, World, set_of }
 import ./checkers/reader { Sheet }
 
 fn check_against_model(world: World) {
@@ -18,7 +18,7 @@ fn check_against_model(world: World) {
 }
 
 fn check_account(world: World, shown: Int, account: Account) {
-  expect rows_of(account.blanks().map(blank => blank.place)) == world.everything() - shown
+  expect set_of(account.blanks().map(blank => blank.place)) == world.everything() - shown
   expect world.price_of(shown) is some(price) and account.total_cost == price.0
 
   for blank in account.blanks() {
@@ -43,15 +43,10 @@ fn changed_by(world: World, move: Move) -> Int {
   world.row_and_totals(giver.row) ^ world.row_and_totals(move.to.row)
 }
 
-fn rows_of(places: [Place]) -> Int {
-  expect every at in 1..places.size { places[at - 1].row < places[at].row }
-  places.sum(place => model.bit(place.row))
-}
-
 fn check_refusal(world: World, refusal: Impossible) {
   must_show = world.rows_where(row => row.cost == :must_show)
-  blamed = rows_of(refusal.must_show)
-  exposed = rows_of(refusal.exposed)
+  blamed = set_of(refusal.must_show)
+  exposed = set_of(refusal.exposed)
   expect exposed != 0 and exposed == world.exposed_by(must_show)
   expect (blamed & ~must_show) == 0 and world.exposed_by(blamed) == exposed
   expect refusal.must_show.all(place => world.is_near(place.row, exposed))

@@ -1,7 +1,6 @@
 import random
-import smallcounts { Place }
 import uncertainty { Impossible, Outcome }
-import ./checkers/model { bit, has }
+import ./checkers/model { bit, has, set_of }
 import ./checkers/range_model { Survey }
 import ./checkers/reader { Sheet }
 
@@ -38,7 +37,7 @@ fn check_against_model(survey: Survey) -> Answer {
 // A true reason for each blank also shows that none is needless.
 fn check_account(survey: Survey, shown: Int, outcome: Outcome) {
   all = survey.world.everything()
-  expect rows_of(outcome.account.blanks().map(blank => blank.place)) == all - shown
+  expect set_of(outcome.account.blanks().map(blank => blank.place)) == all - shown
 
   for blank in outcome.account.blanks() {
     at = blank.place.row
@@ -54,10 +53,10 @@ fn check_account(survey: Survey, shown: Int, outcome: Outcome) {
 
 fn check_refusal(survey: Survey, refusal: Impossible) {
   must_show = survey.world.rows_where(row => row.cost == :must_show)
-  exposed = rows_of(refusal.exposed)
+  exposed = set_of(refusal.exposed)
   expect exposed != 0 and exposed == survey.exposed_by(must_show, survey.world.everything())
 
-  (shown, known) = (rows_of(refusal.must_show), rows_of(refusal.known_limits))
+  (shown, known) = (set_of(refusal.must_show), set_of(refusal.known_limits))
   expect (shown & ~must_show) == 0 and survey.exposed_by(shown, known) == exposed
   for place in refusal.must_show + refusal.known_limits {
     expect survey.world.is_near(place.row, exposed)
@@ -70,11 +69,6 @@ fn check_refusal(survey: Survey, refusal: Impossible) {
   for place in refusal.known_limits {
     expect survey.exposed_by(shown, known - bit(place.row)) != exposed
   }
-}
-
-fn rows_of(places: [Place]) -> Int {
-  expect every at in 1..places.size { places[at - 1].row < places[at].row }
-  places.sum(place => bit(place.row))
 }
 
 test "random trees with ranges and limits agree with the model" (seed: u64) {

@@ -4,12 +4,7 @@
 import smallcounts { Cost, Figure, Place, Report }
 import uncertainty { BadFigure, Impossible, Limits, Range }
 import ../src/samples { group, total }
-
-fn is_small(figure: Figure, _place: Place) -> Bool { 0 < figure.count < 5 }
-
-fn by_count(figure: Figure, place: Place) -> Cost {
-  if place.depth == 0 { :must_show } else { :points(figure.count) }
-}
+import ./helpers/usual_rules { by_count, is_small }
 
 fn showing_c(figure: Figure, place: Place) -> Cost {
   if figure.name == "C" { :must_show } else { by_count(figure, place) }

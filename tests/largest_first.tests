@@ -1,19 +1,10 @@
 import json
-import smallcounts { Cost, Figure, Outcome, Place, Report }
+import smallcounts { Figure, Outcome, Report }
 import uncertainty { Limits, Range }
-import ../src/samples { group, total }
-
-fn is_small(figure: Figure, _place: Place) -> Bool { 0 < figure.count < 5 }
-
-fn by_count(figure: Figure, place: Place) -> Cost {
-  if place.depth == 0 { :must_show } else { :points(figure.count) }
-}
+import ../src/samples { all_of, group, total }
+import ./helpers/usual_rules { by_count, is_small }
 
 fn outcome_of(root: Figure) -> Outcome { smallcounts.protect(root, is_small, by_count) }
-
-fn all_of(counts: [Int], names: Str = "ABCDE") -> Figure {
-  total("All", List.filled_by(counts.size, at => group(names[at..at + 1], counts[at])))
-}
 
 fn listed(report: Report) -> Text { "{report}".lines()[1..].map(line => line.trim()).join(", ") }
 

@@ -86,9 +86,9 @@ fn read_row(line: Str) -> Row {
   Row { indent, name: read_name(name), count: count?.trim().to_int() }
 }
 
-fn rows_of(report: Report, depth: Int) -> List<Row> {
+fn expected_rows(report: Report, depth: Int) -> List<Row> {
   own: List<Row> = [Row { indent: 2 * depth, name: report.name, count: report.count }]
-  own + report.parts.flat_map(part => rows_of(part, depth + 1))
+  own + report.parts.flat_map(part => expected_rows(part, depth + 1))
 }
 
 // Splits a text at each separator that isn't inside a name's quotes.
@@ -122,7 +122,8 @@ fn read_place(text: Str) -> List<Text> {
 }
 
 fn check_outcome(outcome: Outcome) {
-  expect read_lines("{outcome.report}").map(line => read_row(line)) == rows_of(outcome.report, 0)
+  expect read_lines("{outcome.report}").map(line => read_row(line))
+    == expected_rows(outcome.report, 0)
   expect json.decode_strict<Report>(json.encode_deep(outcome.report)) == outcome.report
 
   blanks = outcome.account.blanks()

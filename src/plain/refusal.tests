@@ -1,7 +1,5 @@
 import ../figures { Figure }
-import ../samples { group, judged, total }
-
-fn last_names(places: [Place]) -> Text { places.map(place => place.names()[place.depth]).join(" ") }
+import ../samples { group, judged, last_names, total }
 
 fn verdict(root: Figure) -> Text {
   found = explain(judged(root))

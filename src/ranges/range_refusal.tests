@@ -1,5 +1,5 @@
 import ../figures { Figure }
-import ../samples { asked, group, total }
+import ../samples { asked, group, last_names, total }
 import ./cells { Limits, Range }
 import ./readings
 
@@ -8,8 +8,6 @@ fn refusal(root: Figure, range: Range?, known: [(Str, Limits)] = []) -> Impossib
   report = readings.fullest_report(root, cell)
   explain(cell, readings.exposed_in(cell, readings.read_report(cell, report)))
 }
-
-fn last_names(places: [Place]) -> Text { places.map(place => place.names()[place.depth]).join(" ") }
 
 fn verdict(root: Figure, range: Range?, known: [(Str, Limits)] = []) -> Text {
   found = refusal(root, range, known)

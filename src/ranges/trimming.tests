@@ -1,5 +1,5 @@
 import ../figures { Figure }
-import ../samples { asked, group, total }
+import ../samples { asked, group, last_name, total }
 import ./cells { Limits, Range }
 
 fn cells_in(cell: Cell) -> List<Cell> {
@@ -15,7 +15,7 @@ fn trimmed(root: Figure, range: Range?, known: [(Str, Limits)] = []) -> Text {
   all
     .filter(cell => result.is_blank[cell.place.row])
     .map(cell => {
-      name = cell.place.names()[cell.place.depth]
+      name = last_name(cell.place)
       if result.covers[cell.place.row] is some(row) { "{name}>{row}" } else { name }
     })
     .join(" ")

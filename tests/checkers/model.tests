@@ -2,7 +2,7 @@
 // and every choice of blanks. A set of rows is a number with one bit for each.
 
 import random
-import smallcounts { Cost, Figure, Outcome, Report }
+import smallcounts { Cost, Figure, Outcome, Place, Report }
 
 // A tree is a list of rows, with each total above its parts.
 pub data Row { depth: Int, count: Int, is_sensitive: Bool, cost: Cost }
@@ -150,7 +150,7 @@ pub fn World.best_price(self) -> (Int, Int)? {
   prices.min()
 }
 
-// The rest passes a world to the package, and reads its report back.
+// The rest passes a world to the package, and reads its answer back.
 
 pub fn World.figure(self, at: Int) -> Figure {
   parts = parts_of(@rows, at).map(part => @figure(part))
@@ -174,4 +174,10 @@ pub fn World.report(self, shown: Int, at: Int = 0) -> Report {
 pub fn shown_in(report: Report) -> Int {
   row = report.name.trim_prefix("row ").to_int() else panic("each figure is named for its row")
   report.parts.sum(part => shown_in(part)) + if report.count is none { 0 } else { bit(row) }
+}
+
+// The places have to be in the order of their rows, with none repeated.
+pub fn set_of(places: [Place]) -> Int {
+  expect every at in 1..places.size { places[at - 1].row < places[at].row }
+  places.sum(place => bit(place.row))
 }
