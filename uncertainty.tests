@@ -1,7 +1,8 @@
 import ./src/samples { all_of, group, last_name, last_names, total }
 import ./tests/helpers/usual_rules { is_small }
 
-// The rules of the ticket's cases. Figures are picked out by their names.
+// Unless these say otherwise, counts of 1 to 4 are sensitive, All must be shown, and any other
+// figure costs its count. Figures are picked out by their names.
 data Rules {
   range: Range? = none,
   known: List<(Text, Limits)> = [],
@@ -145,7 +146,7 @@ fn complaint(root: Figure) -> Text {
   "none"
 }
 
-test "a bad count is reported as it always was, and before a bad range" {
+test "a bad count is reported in the plain call's words, and before a bad range" {
   expect complaint(all_of([2, -1])) == "All / B is negative"
   expect complaint(Figure { ..all_of([2, 30]), count: 31 }) == "All isn't the sum of its parts"
 }

@@ -1,4 +1,4 @@
-// A slow model of the largest first, in the ticket's words. It sorts nothing.
+// A slow model of the largest first, as README.md describes it. It sorts nothing.
 
 import random
 import smallcounts { Report }

@@ -16,7 +16,7 @@ test "the siblings that add up to just enough are chosen, where a greedy choice 
   expect blank_rows(after_a_secret([4, 9, 5, 6, 14]), Range { low: 1, high: 12 }) == [1, 4, 5]
 }
 
-test "between equally good siblings, the first are withheld" {
+test "between siblings that are just alike, the first are withheld" {
   expect blank_rows(after_a_secret([9, 3, 3, 3, 3]), Range { low: 0, high: 6 }) == [1, 3, 4]
 }
 

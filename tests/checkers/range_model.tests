@@ -1,5 +1,6 @@
-// A slow model of ranges and known limits, in the ticket's words. It lists every table up to some
-// size, and knows nothing about bounds or rooms. A set of rows is a number with one bit for each.
+// A slow model of ranges and known limits, as rule 1 of NOTES.md gives them. It lists every table
+// up to some size, and knows nothing about bounds or rooms. A set of rows is a number with one bit
+// for each.
 
 import random
 import uncertainty { Bounds, Limits, Outcome, Range }
