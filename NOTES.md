@@ -17,8 +17,8 @@
 6. The publishable tree doesn't say which blanks are the sensitive ones, or what any blank holds, and
    it holds nothing of my ranges or limits.
 7. The private account has a true reason for every blank.
-8. Asking for the largest first changes only the order of the report. In that order, the place of a
-   blank among others with different names depends on those names alone.
+8. Asking for the largest first changes only the order of the report. The order of blanks with
+   different names then depends on those names alone.
 
 ## Other rules
 - Sibling figures may have the same name. A place's `row` tells them apart.

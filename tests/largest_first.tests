@@ -175,7 +175,7 @@ test "a withheld total goes last however large it is, and its own parts are put 
     """
 }
 
-test "the README's example" {
+test "a blank that was given first is listed last, and keeps its row" {
   outcome = outcome_of(total("All staff", [
     total("Sales", [group("East", 2), group("North", 31), group("South", 6)]),
     total("Support", [group("Chat", 20), group("Phone", 40)]),
